@@ -1,0 +1,35 @@
+// The administrator's routes for rounds.
+import json { Json }
+import server/http { Created, Reply, Request, Response }
+import server/verbs { Verbs }
+import ./access { Admin }
+import ./state { database, PanelSize, Round, ShortlistLength, Title }
+
+pub fn add_routes(edit router: http.Router<Text>) { router.write("POST /rounds", create) }
+
+data RoundView is Json { id: Text, title: Text, shortlist_length: Int, panel_size: Int }
+
+fn view(id: Str, round: Round) -> RoundView {
+  RoundView {
+    id,
+    title: round.title,
+    shortlist_length: round.shortlist_length,
+    panel_size: round.panel_size,
+  }
+}
+
+data NewRound is Json { title: Title, shortlist_length: ShortlistLength, panel_size: PanelSize = 3 }
+
+fn create(admin: Admin, request: Request, new: NewRound) -> Response {
+  database.write(request, admin, (state, tx) => {
+    id = tx.new_id()
+    round = Round {
+      title: new.title,
+      shortlist_length: new.shortlist_length,
+      panel_size: new.panel_size,
+    }
+
+    state.rounds.insert(id, round)
+    Created(view(id, round)).respond()
+  })
+}
