@@ -8,11 +8,13 @@ import server/config
 import server/http
 import server/saved_state
 import ./access
+import ./applications
 import ./rounds
 import ./state { database }
 
 fn add_routes(edit router: http.Router<Text>) {
   rounds.add_routes(edit router)
+  applications.add_routes(edit router)
   router.health("/healthz", () => true)
 }
 
@@ -23,7 +25,9 @@ pub fn main() {
   host = settings.host("HOST") else "127.0.0.1"
   port = settings.port("PORT") else 8080
   admin_key = access.admin_key()
-  http_config = http.Config { max_body: 65_536, staff_role: access.admin_role }
+
+  // The longest summary fits in a body, even if each of its characters is escaped.
+  http_config = http.Config { max_body: 262_144, staff_role: access.admin_role }
 
   // Check the settings first, since opening the data may upgrade it, and that can't be undone.
   http_config.validate(host)

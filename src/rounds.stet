@@ -5,7 +5,11 @@ import server/verbs { Verbs }
 import ./access { Admin }
 import ./state { database, PanelSize, Round, ShortlistLength, Title }
 
-pub fn add_routes(edit router: http.Router<Text>) { router.write("POST /rounds", create) }
+pub fn add_routes(edit router: http.Router<Text>) {
+  router.write("POST /rounds", create)
+  router.read("GET /rounds", list)
+  router.read("GET /rounds/:round", show)
+}
 
 data RoundView is Json { id: Text, title: Text, shortlist_length: Int, panel_size: Int }
 
@@ -32,4 +36,18 @@ fn create(admin: Admin, request: Request, new: NewRound) -> Response {
     state.rounds.insert(id, round)
     Created(view(id, round)).respond()
   })
+}
+
+data Wanted is http.Query { from: Text = "" }
+data Listing is Json { rounds: List<RoundView>, next: Text? }
+
+fn list(_: Admin, request: Request, wanted: Wanted) -> Listing {
+  database.read(request, state => {
+    page = state.rounds.all().page(wanted.from, 100, (id, round) => view(id, round))
+    Listing { rounds: page.items, next: page.next }
+  })
+}
+
+fn show(_: Admin, request: Request, round: Str) -> RoundView {
+  database.read(request, state => view(round, state.round(round)))
 }

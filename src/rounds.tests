@@ -1,5 +1,5 @@
 import server/scenarios { anonymous }
-import ./scenes { admin, with_server }
+import ./scenes { admin, new_round, with_server }
 
 with scenarios
 
@@ -26,5 +26,18 @@ test "a round needs a title, a length and a panel that can't tie" {
     ] {
       expect admin().post("/rounds", body).status() == 400
     }
+  })
+}
+
+test "rounds are listed a hundred at a time" {
+  with_server(() => {
+    paths = List.filled_by(101, i => new_round(length: i + 1))
+    expect admin().get(paths[4]).int_at("shortlist_length") == 5
+    expect admin().get("/rounds/nothing").status() == 404
+
+    first = admin().get("/rounds")
+    expect first.int_at("rounds.size") == 100
+    rest = admin().get("/rounds?from={first.text_at("next")}")
+    expect rest.int_at("rounds.size") == 1 and rest.int_at("rounds.0.shortlist_length") == 101
   })
 }

@@ -1,4 +1,5 @@
 // Helpers for the tests that run the real server, on a simulated network, disk and clock.
+import json
 import server/scenarios { TestClient, as_user }
 import ./main
 
@@ -10,4 +11,11 @@ pub fn with_server(scene: fn()) {
 
 pub fn admin() -> TestClient {
   as_user("admin").with_header("authorization", "Bearer {admin_token}")
+}
+
+// Returns the new round's path.
+pub fn new_round(length: Int = 2, panel: Int = 3) -> Text {
+  body =
+    json.object().put("title", "Spring").put("shortlist_length", length).put("panel_size", panel)
+  "/rounds/{admin().post("/rounds", body.finish()).text_at("id")}"
 }

@@ -1,0 +1,50 @@
+// The administrator's routes for a round's applications.
+import error
+import json { Json }
+import server/http { Created, Reply, Request, Response }
+import server/verbs { Verbs }
+import ./access { Admin }
+import ./state { Application, database, max_applications, Summary, Title }
+
+pub fn add_routes(edit router: http.Router<Text>) {
+  router.write("POST /rounds/:round/applications", enter)
+  router.read("GET /rounds/:round/applications", list)
+  router.read("GET /rounds/:round/applications/:number", show)
+}
+
+data NewApplication is Json { title: Title, summary: Summary = "" }
+data Listed is Json { number: Int, title: Text }
+
+fn enter(admin: Admin, request: Request, round: Str, new: NewApplication) -> Response {
+  database.write(request, admin, (state, _) => {
+    _ = state.round(round)
+    count = state.applications.count_under(round)
+    if count >= max_applications {
+      fail error.conflict("A round has at most {max_applications} applications.", code: "full")
+    }
+
+    number = count + 1
+    state.applications.insert((round, number), Application { title: new.title })
+    state.summaries.insert((round, number), new.summary)
+    Created(Listed { number, title: new.title }).respond()
+  })
+}
+
+data Listing is Json { applications: List<Listed> }
+
+fn list(_: Admin, request: Request, round: Str) -> Listing {
+  database.read(request, state => {
+    _ = state.round(round)
+    rows = state.applications.all().under(round).to_list()
+    Listing { applications: rows.map((((_, number), row)) => Listed { number, title: row.title }) }
+  })
+}
+
+data Details is Json { number: Int, title: Text, summary: Text }
+
+fn show(_: Admin, request: Request, round: Str, number: Int) -> Details {
+  database.read(request, state => {
+    application = state.application(round, number)
+    Details { number, title: application.title, summary: state.summary(round, number) }
+  })
+}
