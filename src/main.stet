@@ -9,12 +9,14 @@ import server/http
 import server/saved_state
 import ./access
 import ./applications
+import ./readers
 import ./rounds
 import ./state { database }
 
 fn add_routes(edit router: http.Router<Text>) {
   rounds.add_routes(edit router)
   applications.add_routes(edit router)
+  readers.add_routes(edit router)
   router.health("/healthz", () => true)
 }
 

@@ -1,9 +1,11 @@
 // The stored data, and the rules that every change to it has to pass.
 import error
+import unicode
 import server/saved_state { Tx }
 import server/store
 
 pub const max_applications = 2_000  // in one round
+pub const max_readers = 1_000       // in one round
 
 pub type Title = Text
   where not it.is_blank() and it.char_count() <= 200, "must have 1 to 200 characters"
@@ -22,12 +24,34 @@ pub data Application { title: Title }
 // A round's id, and a number from 1 up in the order that its applications were entered.
 pub type ApplicationKey = (Text, Int)
 
+// A reader belongs to one round. They have no token once it has been revoked.
+pub data Reader { round: Text, name: Title, token_hash: Text? }
+
+pub fn Reader.is_active(self) -> Bool { @token_hash is not none }
+
+pub data ReaderIndexes {
+  round: store.Index<Text>,
+  name: store.Index<(Text, Text)>,
+  token_hash: store.Index<Text>,
+}
+
+pub ReaderIndexes is store.Indexes<Text, Reader> {
+  fn add_keys(edit self, _id: Text, reader: Reader) {
+    @round.add(reader.round)
+
+    // Someone who was entered twice could vote twice.
+    @name.add_unique((reader.round, unicode.name_key(reader.name)))
+    if reader.token_hash is some(hash) { @token_hash.add_unique(hash) }
+  }
+}
+
 pub type State {
   pub rounds: store.Table<Text, Round> = store.Table(),
   pub applications: store.Table<ApplicationKey, Application> = store.Table(),
 
   // These are long, so they're kept apart from the rows that are read together.
   pub summaries: store.Table<ApplicationKey, Summary> = store.Table(),
+  pub readers: store.Table<Text, Reader, store.InMemory, ReaderIndexes> = store.Table(),
 }
 
 pub State is store.Tables
@@ -44,9 +68,20 @@ pub fn State.summary(self, round: Str, number: Int) -> Summary {
   @summaries.get((round, number)) else panic("every application has a summary")
 }
 
+pub fn State.reader(self, round: Str, id: Str) -> Reader {
+  reader = error.found(@readers.get(id))
+  error.found(if reader.round == round { reader } else { none })
+}
+
 pub State is saved_state.Stored {
+  // This stops a request that was under way when its token was revoked.
+  fn check_caller(self, user: saved_state.AppUser, _now: Moment) {
+    hash = user.key_hash else return
+    if @readers.get(user.id)?.token_hash != hash { fail error.new(401, code: "token_revoked") }
+  }
+
   fn rules(_before: State, after: State, edit _tx: Tx) {
     // A new table won't compile until it's listed here.
-    State { rounds: _, applications: _, summaries: _ } = after
+    State { rounds: _, applications: _, summaries: _, readers: _ } = after
   }
 }
