@@ -3,7 +3,8 @@ import json { Json }
 import server/http { Created, Reply, Request, Response }
 import server/verbs { Verbs }
 import ./access { Admin }
-import ./state { database, PanelSize, Round, ShortlistLength, Title }
+import ./ballot { PanelSize }
+import ./state { database, Round, ShortlistLength, Title }
 
 pub fn add_routes(edit router: http.Router<Text>) {
   router.write("POST /rounds", create)

@@ -3,6 +3,7 @@ import error
 import unicode
 import server/saved_state { Tx }
 import server/store
+import ./ballot { PanelSize }
 
 pub const max_applications = 2_000  // in one round
 pub const max_readers = 1_000       // in one round
@@ -12,9 +13,6 @@ pub type Title = Text
 
 pub type Summary = Text where it.char_count() <= 20_000, "must have at most 20,000 characters"
 pub type ShortlistLength = Int where 1 <= it <= max_applications
-
-// It's odd, so that a full panel can't tie.
-pub type PanelSize = Int where 1 <= it <= 99 and it % 2 == 1, "must be an odd number from 1 to 99"
 
 // One competition for grants.
 pub data Round { title: Title, shortlist_length: ShortlistLength, panel_size: PanelSize }

@@ -1,0 +1,131 @@
+// The voting on one match: who has voted for which side, and who holds the pair to read it.
+import server/store
+
+// It's odd, so that a full panel can't tie.
+pub type PanelSize = Int where 1 <= it <= 99 and it % 2 == 1, "must be an odd number from 1 to 99"
+
+// How long a reader has a pair to themselves. After that, another may take their seat.
+pub const hold_time = 48h
+
+// The application with the lower number, or the one with the higher.
+pub type Side = low | high
+
+pub type Ballot {
+  pub readonly panel_size: PanelSize,
+  pub readonly for_low: Set<Text> = Set(),
+  pub readonly for_high: Set<Text> = Set(),
+  pub readonly holders: Map<Text, Moment> = Map(),  // with when each was handed the pair
+  pub readonly open_since: Moment? = none,          // It's open while the shortlist waits for it.
+}
+  // Nobody is counted on both sides, or holds a pair that they've voted on.
+  claim every reader in @for_low { not @for_high.has(reader) }
+  claim every reader, _ in @holders { not @for_low.has(reader) and not @for_high.has(reader) }
+
+  // Every vote that has been asked for is needed: even if all of the holders back the leader,
+  // that's no more than the smallest majority.
+  claim max(@for_low.size, @for_high.size) + @holders.size <= @panel_size / 2 + 1
+
+  // No more readers vote than the panel has seats, so both sides can't have a majority.
+  claim @for_low.size + @for_high.size <= @panel_size
+
+  // A match is closed once a side has a majority, and nobody holds a closed one.
+  claim if 2 * max(@for_low.size, @for_high.size) > @panel_size { @open_since is none }
+  claim if @open_since is none { @holders.is_empty() }
+
+pub Ballot is store.Row
+pub Ballot is Equal
+
+pub fn Ballot.new(panel_size: PanelSize) -> Ballot { Ballot { panel_size } }
+
+fn Ballot.majority(self) -> Int { @panel_size / 2 + 1 }
+
+pub fn Ballot.winner(self) -> Side? {
+  claim (result is some(:low)) == (2 * @for_low.size > @panel_size)
+  claim (result is some(:high)) == (2 * @for_high.size > @panel_size)
+
+  if @for_low.size >= @majority() {
+    :low
+  } else if @for_high.size >= @majority() {
+    :high
+  } else {
+    none
+  }
+}
+
+// The fewest votes that could settle the match.
+pub fn Ballot.votes_needed(self) -> Int { @majority() - max(@for_low.size, @for_high.size) }
+
+pub fn Ballot.has_vote_by(self, reader: Str) -> Bool {
+  @for_low.has(reader) or @for_high.has(reader)
+}
+
+pub fn Ballot.involves(self, reader: Str) -> Bool { @has_vote_by(reader) or @holders.has(reader) }
+
+pub fn Ballot.is_open(self) -> Bool { @open_since is not none }
+
+pub fn Ballot.open(edit self, now: Moment) {
+  require @winner() is none
+
+  @open_since = now
+}
+
+// Stops asking for votes, and keeps those that were cast.
+pub fn Ballot.suspend(edit self) {
+  @holders.clear()
+  @open_since = none
+}
+
+fn has_lapsed(handed_at: Moment, now: Moment) -> Bool { now - handed_at >= hold_time }
+
+// How many more readers could be handed the pair now.
+pub fn Ballot.free_seats(self, now: Moment) -> Int {
+  if not @is_open() { return 0 }
+
+  @votes_needed() - @holders.count((_, handed_at) => not has_lapsed(handed_at, now))
+}
+
+// A reader whose time is up loses their seat only when there's no other to give.
+pub fn Ballot.hand_to(edit self, reader: Str, now: Moment) {
+  require @free_seats(now) > 0 and not @involves(reader)
+
+  if @holders.size >= @votes_needed() {
+    slowest = @holders.entry_list().min_by(hold => hold.value)?.key else panic("a hold has lapsed")
+    _ = @holders.swap_remove(slowest)
+  }
+
+  @holders[reader] = now
+}
+
+pub fn Ballot.release(edit self, reader: Str) { _ = @holders.swap_remove(reader) }
+
+pub type Refusal = already_voted | not_handed_out
+
+pub fn Ballot.vote(edit self, reader: Str, side: Side) {
+  claim succeeds == (old @holders).has(reader)
+  claim if (old self).has_vote_by(reader) { fails Refusal.already_voted }
+  claim if fails { identical(self, old self) }
+
+  // The vote counts once, for the side that was chosen.
+  claim if succeeds and side is :low {
+    @for_low.has(reader) and @for_low.size == old @for_low.size + 1 and @for_high == old @for_high
+  }
+
+  claim if succeeds and side is :high {
+    @for_high.has(reader) and @for_high.size == old @for_high.size + 1 and @for_low == old @for_low
+  }
+
+  // A vote closes the match exactly when it makes a majority.
+  claim if succeeds {
+    @is_open() == (2 * max(@for_low.size, @for_high.size) < @panel_size)
+  }
+
+  if @has_vote_by(reader) { fail Refusal.already_voted }
+  if @holders.swap_remove(reader) is none { fail Refusal.not_handed_out }
+
+  match side {
+    :low => @for_low.add(reader)
+    :high => @for_high.add(reader)
+  }
+
+  if max(@for_low.size, @for_high.size) > @panel_size / 2 { @open_since = none }
+}
