@@ -17,7 +17,10 @@ data Listed is Json { number: Int, title: Text }
 
 fn enter(admin: Admin, request: Request, round: Str, new: NewApplication) -> Response {
   database.write(request, admin, (state, _) => {
-    _ = state.round(round)
+    if state.round(round).has_started {
+      fail error.conflict("The bracket is fixed once the round has started.", code: "started")
+    }
+
     count = state.applications.count_under(round)
     if count >= max_applications {
       fail error.conflict("A round has at most {max_applications} applications.", code: "full")

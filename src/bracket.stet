@@ -21,6 +21,7 @@ fn Field.forfeits(self, number: Int, opponent: Int) -> Bool {
 
 // Two applications that meet in a match.
 pub data Pair { low: Int, high: Int } where low < high
+pub Pair is Ordered
 
 pub fn Pair.of(one: Int, other: Int) -> Pair? {
   if one == other { none } else { Pair { low: min(one, other), high: max(one, other) } }

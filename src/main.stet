@@ -9,6 +9,7 @@ import server/http
 import server/saved_state
 import ./access
 import ./applications
+import ./judging
 import ./readers
 import ./rounds
 import ./state { database }
@@ -17,6 +18,7 @@ fn add_routes(edit router: http.Router<Text>) {
   rounds.add_routes(edit router)
   applications.add_routes(edit router)
   readers.add_routes(edit router)
+  judging.add_routes(edit router)
   router.health("/healthz", () => true)
 }
 

@@ -4,23 +4,27 @@ import server/http { Created, Reply, Request, Response }
 import server/verbs { Verbs }
 import ./access { Admin }
 import ./ballot { PanelSize }
-import ./state { database, Round, ShortlistLength, Title }
+import ./state { database, Round, ShortlistLength, State, Title }
+import ./tournament
 
 pub fn add_routes(edit router: http.Router<Text>) {
   router.write("POST /rounds", create)
   router.read("GET /rounds", list)
   router.read("GET /rounds/:round", show)
+  router.write("POST /rounds/:round/start", start)
 }
 
-data RoundView is Json { id: Text, title: Text, shortlist_length: Int, panel_size: Int }
+data RoundView is Json {
+  id: Text,
+  title: Text,
+  shortlist_length: Int,
+  panel_size: Int,
+  status: tournament.Status,
+}
 
-fn view(id: Str, round: Round) -> RoundView {
-  RoundView {
-    id,
-    title: round.title,
-    shortlist_length: round.shortlist_length,
-    panel_size: round.panel_size,
-  }
+fn view(state: State, id: Str) -> RoundView {
+  Round { title, shortlist_length, panel_size, .. } = state.round(id)
+  RoundView { id, title, shortlist_length, panel_size, status: tournament.status(state, id) }
 }
 
 data NewRound is Json { title: Title, shortlist_length: ShortlistLength, panel_size: PanelSize = 3 }
@@ -35,7 +39,7 @@ fn create(admin: Admin, request: Request, new: NewRound) -> Response {
     }
 
     state.rounds.insert(id, round)
-    Created(view(id, round)).respond()
+    Created(view(state, id)).respond()
   })
 }
 
@@ -44,11 +48,18 @@ data Listing is Json { rounds: List<RoundView>, next: Text? }
 
 fn list(_: Admin, request: Request, wanted: Wanted) -> Listing {
   database.read(request, state => {
-    page = state.rounds.all().page(wanted.from, 100, (id, round) => view(id, round))
+    page = state.rounds.all().page(wanted.from, 100, (id, _) => view(state, id))
     Listing { rounds: page.items, next: page.next }
   })
 }
 
 fn show(_: Admin, request: Request, round: Str) -> RoundView {
-  database.read(request, state => view(round, state.round(round)))
+  database.read(request, state => view(state, round))
+}
+
+fn start(admin: Admin, request: Request, round: Str) -> Response {
+  database.write(request, admin, (state, tx) => {
+    tournament.start(edit state, round, tx.now)
+    http.json_of(200, view(state, round))
+  })
 }

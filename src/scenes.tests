@@ -31,3 +31,37 @@ pub fn new_reader(round: Str, name: Str) -> Volunteer {
   created = admin().post("{round}/readers", json.object().put("name", name).finish())
   Volunteer { id: created.text_at("id"), client: with_token(name, created) }
 }
+
+pub fn Volunteer.next_status(self) -> Text { @client.post("/next", "").text_at("status") }
+
+pub fn Volunteer.next(self) -> (Int, Int)? {
+  reply = @client.post("/next", "")
+  if reply.text_at("status") != "compare" { return none }
+
+  (reply.int_at("pair.0.number"), reply.int_at("pair.1.number"))
+}
+
+pub fn Volunteer.vote(self, winner: Int, loser: Int) -> Reply {
+  @client.post("/votes", json.object().put("winner", winner).put("loser", loser).finish())
+}
+
+// Expects to be handed these two, and votes.
+pub fn Volunteer.judge(self, winner: Int, loser: Int) {
+  expect @next() == (min(winner, loser), max(winner, loser))
+  expect @vote(winner, loser).status() == 204
+}
+
+// A round with its applications and readers.
+pub data Contest { path: Text, readers: List<Volunteer> }
+
+pub fn new_contest(applications: Size, readers: Size, length: Int = 2, panel: Int = 3) -> Contest {
+  path = new_round(length, panel)
+  for number in 1..=applications {
+    body = json.object().put("title", "Project {number}").put("summary", "Plan {number}")
+    expect admin().post("{path}/applications", body.finish()).status() == 201
+  }
+
+  Contest { path, readers: List.filled_by(readers, i => new_reader(path, "Reader {i}")) }
+}
+
+pub fn Contest.start(self) { expect admin().post("{@path}/start", "").status() == 200 }

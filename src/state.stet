@@ -3,7 +3,8 @@ import error
 import unicode
 import server/saved_state { Tx }
 import server/store
-import ./ballot { PanelSize }
+import ./ballot { Ballot, PanelSize }
+import ./bracket { Pair }
 
 pub const max_applications = 2_000  // in one round
 pub const max_readers = 1_000       // in one round
@@ -15,7 +16,12 @@ pub type Summary = Text where it.char_count() <= 20_000, "must have at most 20,0
 pub type ShortlistLength = Int where 1 <= it <= max_applications
 
 // One competition for grants.
-pub data Round { title: Title, shortlist_length: ShortlistLength, panel_size: PanelSize }
+pub data Round {
+  title: Title,
+  shortlist_length: ShortlistLength,
+  panel_size: PanelSize,
+  has_started: Bool = false,
+}
 
 pub data Application { title: Title }
 
@@ -43,6 +49,17 @@ pub ReaderIndexes is store.Indexes<Text, Reader> {
   }
 }
 
+pub type BallotKey = (Text, Pair)  // a round's id, and the two that meet
+
+pub data BallotIndexes { open: store.Index<Text>, holder: store.Index<Text> }
+
+pub BallotIndexes is store.Indexes<BallotKey, Ballot> {
+  fn add_keys(edit self, key: BallotKey, ballot: Ballot) {
+    if ballot.is_open() { @open.add(key.0) }
+    for reader, _ in ballot.holders { @holder.add_unique(reader) }  // one pair at a time
+  }
+}
+
 pub type State {
   pub rounds: store.Table<Text, Round> = store.Table(),
   pub applications: store.Table<ApplicationKey, Application> = store.Table(),
@@ -50,6 +67,7 @@ pub type State {
   // These are long, so they're kept apart from the rows that are read together.
   pub summaries: store.Table<ApplicationKey, Summary> = store.Table(),
   pub readers: store.Table<Text, Reader, store.InMemory, ReaderIndexes> = store.Table(),
+  pub ballots: store.Table<BallotKey, Ballot, store.InMemory, BallotIndexes> = store.Table(),
 }
 
 pub State is store.Tables
@@ -80,6 +98,6 @@ pub State is saved_state.Stored {
 
   fn rules(_before: State, after: State, edit _tx: Tx) {
     // A new table won't compile until it's listed here.
-    State { rounds: _, applications: _, summaries: _, readers: _ } = after
+    State { rounds: _, applications: _, summaries: _, readers: _, ballots: _ } = after
   }
 }

@@ -1,0 +1,53 @@
+// The routes by which a reader asks for a pair and votes on it. They show no tallies or places, so
+// that each vote is the reader's own.
+import json { Json }
+import server/http { Request, Response, SignedIn }
+import server/verbs { Verbs }
+import ./access
+import ./ballot { hold_time }
+import ./dealing
+import ./state { database, State }
+import ./tournament
+
+pub fn add_routes(edit router: http.Router<Text>) {
+  router.write("POST /next", next)
+  router.write("POST /votes", vote)
+}
+
+data Proposal is Json { number: Int, title: Text, summary: Text }
+
+fn proposal(state: State, round: Str, number: Int) -> Proposal {
+  title = state.application(round, number).title
+  Proposal { number, title, summary: state.summary(round, number) }
+}
+
+type NextStatus = compare | wait | not_started | finished
+data Next is Json { status: NextStatus, pair: List<Proposal>? = none, held_until: Moment? = none }
+
+fn next(caller: SignedIn<Text>, request: Request) -> Response {
+  database.write(request, caller, (state, tx) => {
+    round = access.signed_in_reader(state, tx.user_id).round
+    hold = dealing.next_pair(edit state, round, tx.user_id, tx.now)
+      else return http.json_of(200, Next { status: why_no_pair(tournament.status(state, round)) })
+
+    pair = [hold.pair.low, hold.pair.high].map(number => proposal(state, round, number))
+    http.json_of(200, Next { status: :compare, pair, held_until: hold.handed_at + hold_time })
+  })
+}
+
+table why_no_pair(round_status: tournament.Status) -> NextStatus {
+  :not_started => :not_started
+  :judging     => :wait
+  :finished    => :finished
+}
+
+// Both are named, so that a vote that's late or repeated can't land on the reader's next pair.
+data Vote is Json { winner: Int, loser: Int }
+
+fn vote(caller: SignedIn<Text>, request: Request, cast: Vote) -> Response {
+  database.write(request, caller, (state, tx) => {
+    round = access.signed_in_reader(state, tx.user_id).round
+    tournament.vote(edit state, round, tx.user_id, cast.winner, cast.loser, tx.now)
+    http.empty(204)
+  })
+}

@@ -1,0 +1,68 @@
+import server/scenarios { move_clock }
+import ./scenes { admin, new_contest, new_reader, with_server }
+
+with scenarios
+
+test "two readers who agree settle a match, and a third isn't asked" {
+  with_server(() => {
+    contest = new_contest(applications: 2, readers: 3, length: 1)
+    [ann, bo, cy] = contest.readers else panic("three readers")
+    expect ann.next_status() == "not_started"
+
+    contest.start()
+    handed = ann.client.post("/next", "")
+    expect handed.text_at("pair.0.title") == "Project 1"
+    expect handed.text_at("pair.1.summary") == "Plan 2"
+    expect ann.next() == (1, 2) and bo.next() == (1, 2) and cy.next_status() == "wait"
+
+    expect ann.vote(2, 1).status() == 204
+    expect ann.next_status() == "wait" and cy.next_status() == "wait"
+    expect bo.vote(2, 1).status() == 204
+    expect cy.next_status() == "finished"
+    expect admin().get(contest.path).text_at("status") == "finished"
+  })
+}
+
+test "a reader votes once, and only on the pair that they hold" {
+  with_server(() => {
+    contest = new_contest(applications: 4, readers: 1)
+    contest.start()
+    ann = contest.readers[0]
+    expect ann.vote(1, 2).text_at("error") == "not_your_pair"
+    expect ann.next() == (1, 2)
+    expect ann.vote(1, 1).status() == 400
+    for loser in [3, 0, 99] {
+      expect ann.vote(1, loser).text_at("error") == "not_your_pair"
+    }
+
+    ann.judge(1, 2)
+    expect ann.next() == (3, 4)
+    expect ann.vote(2, 1).text_at("error") == "already_voted"
+    expect admin().post("/next", "").status() == 403
+  })
+}
+
+test "another reader can have a pair that has been held for two days" {
+  with_server(() => {
+    contest = new_contest(applications: 2, readers: 2, panel: 1)
+    [ann, bo] = contest.readers else panic("two readers")
+    contest.start()
+    expect ann.next() == (1, 2)
+
+    move_clock(47h)
+    expect ann.next() == (1, 2) and bo.next_status() == "wait"  // Asking again buys no more time.
+    move_clock(1h)
+    expect bo.next() == (1, 2)
+    expect ann.vote(1, 2).text_at("error") == "not_your_pair"
+  })
+}
+
+test "a round that has started takes more readers, but no more applications" {
+  with_server(() => {
+    contest = new_contest(applications: 2, readers: 0)
+    contest.start()
+    expect admin().post("{contest.path}/applications", `{"title":"Late"}`).text_at("error")
+      == "started"
+    expect new_reader(contest.path, "Late").next() == (1, 2)
+  })
+}

@@ -1,0 +1,74 @@
+// Runs a round: keeps open the matches that its shortlist needs, and takes the votes on them.
+import error
+import ./ballot { Ballot, Side }
+import ./bracket { Field, Pair, Standing }
+import ./state { State }
+
+fn field(state: State, round: Str) -> Field {
+  var wins = Set<(Int, Int)>()
+  for row in state.ballots.all().under(round) {
+    (_, pair) = row.key()
+    side = row.value().winner() else continue
+    wins.add(if side is :low { (pair.low, pair.high) } else { (pair.high, pair.low) })
+  }
+
+  Field { size: state.applications.count_under(round), withdrawn: Map(), wins }
+}
+
+// No place is given before the round starts, since more applications may come.
+pub fn standing(state: State, round: Str) -> Standing {
+  rules = state.round(round)
+  if not rules.has_started { return Standing { ranked: [], needed: [] } }
+
+  bracket.shortlist(field(state, round), rules.shortlist_length)
+}
+
+// Opens the matches that the shortlist needs, and suspends any others. Call it after each change
+// that could alter the bracket.
+pub fn advance(edit state: State, round: Str, now: Moment) {
+  panel_size = state.round(round).panel_size
+  needed = Set.of(standing(state, round).needed)
+  for key in state.ballots.all_with_key(it => it.open, round).keys() {
+    if not needed.has(key.1) { _ = state.ballots.update(key, ballot => ballot.suspend()) }
+  }
+
+  for pair in needed {
+    var ballot = state.ballots.get((round, pair)) else Ballot(panel_size)
+    if ballot.is_open() { continue }
+
+    ballot.open(now)
+    state.ballots.put((round, pair), ballot)
+  }
+}
+
+pub type Status = not_started | judging | finished
+
+pub fn status(state: State, round: Str) -> Status {
+  if not state.round(round).has_started { return :not_started }
+
+  if state.ballots.count_by(it => it.open, round) > 0 { :judging } else { :finished }
+}
+
+pub fn start(edit state: State, round: Str, now: Moment) {
+  if not state.rounds.update(round, rules => rules.has_started = true) { fail error.not_found() }
+  advance(edit state, round, now)
+}
+
+pub fn vote(edit state: State, round: Str, reader: Str, winner: Int, loser: Int, now: Moment) {
+  pair = Pair.of(winner, loser) else fail error.bad_request("The winner and the loser must differ.")
+  var ballot = state.ballots.get((round, pair)) else fail refusal_error(:not_handed_out)
+  ballot.vote(reader, if winner == pair.low { Side.low } else { Side.high }) catch refusal {
+    fail refusal_error(refusal)
+  }
+
+  is_settled = ballot.winner() is not none
+  state.ballots.put((round, pair), ballot)
+  if is_settled { advance(edit state, round, now) }
+}
+
+fn refusal_error(refusal: ballot.Refusal) -> error.Error {
+  match refusal {
+    :already_voted => error.conflict("You have already voted on this pair.", code: "already_voted")
+    :not_handed_out => error.conflict("You don't hold this pair.", code: "not_your_pair")
+  }
+}
