@@ -11,6 +11,7 @@ import ./access
 import ./applications
 import ./judging
 import ./readers
+import ./results
 import ./rounds
 import ./state { database }
 
@@ -19,6 +20,7 @@ fn add_routes(edit router: http.Router<Text>) {
   applications.add_routes(edit router)
   readers.add_routes(edit router)
   judging.add_routes(edit router)
+  results.add_routes(edit router)
   router.health("/healthz", () => true)
 }
 

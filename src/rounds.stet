@@ -11,6 +11,7 @@ pub fn add_routes(edit router: http.Router<Text>) {
   router.write("POST /rounds", create)
   router.read("GET /rounds", list)
   router.read("GET /rounds/:round", show)
+  router.write("PATCH /rounds/:round", change_length)
   router.write("POST /rounds/:round/start", start)
 }
 
@@ -55,6 +56,16 @@ fn list(_: Admin, request: Request, wanted: Wanted) -> Listing {
 
 fn show(_: Admin, request: Request, round: Str) -> RoundView {
   database.read(request, state => view(state, round))
+}
+
+data NewLength is Json { shortlist_length: ShortlistLength }
+
+fn change_length(admin: Admin, request: Request, round: Str, new: NewLength) -> Response {
+  database.write(request, admin, (state, tx) => {
+    state.rounds.put(round, Round { ..state.round(round), shortlist_length: new.shortlist_length })
+    tournament.advance(edit state, round, tx.now)
+    http.json_of(200, view(state, round))
+  })
 }
 
 fn start(admin: Admin, request: Request, round: Str) -> Response {

@@ -65,3 +65,27 @@ pub fn new_contest(applications: Size, readers: Size, length: Int = 2, panel: In
 }
 
 pub fn Contest.start(self) { expect admin().post("{@path}/start", "").status() == 200 }
+
+pub fn Contest.shortlist(self) -> Reply { admin().get("{@path}/shortlist") }
+
+pub fn Contest.places(self) -> List<Int> {
+  shortlist = @shortlist()
+  List.filled_by(shortlist.int_at("places.size"), i => shortlist.int_at("places.{i}.number"))
+}
+
+// The opinion that the lower number is always the stronger.
+pub fn by_number(_low: Int, _high: Int) -> Bool { true }
+
+// Has the readers vote until none of them is handed a pair.
+pub fn Contest.play(self, low_wins: fn(Int, Int) -> Bool) {
+  var is_moving = true
+  while is_moving {
+    is_moving = false
+    for reader in @readers {
+      (low, high) = reader.next() else continue
+      reply = if low_wins(low, high) { reader.vote(low, high) } else { reader.vote(high, low) }
+      expect reply.status() == 204
+      is_moving = true
+    }
+  }
+}
