@@ -43,11 +43,12 @@ fn list(_: Admin, request: Request, round: Str) -> Listing {
   })
 }
 
-data Details is Json { number: Int, title: Text, summary: Text }
+data Details is Json { number: Int, title: Text, summary: Text, conflicts: List<Text> }
 
 fn show(_: Admin, request: Request, round: Str, number: Int) -> Details {
   database.read(request, state => {
     application = state.application(round, number)
-    Details { number, title: application.title, summary: state.summary(round, number) }
+    conflicts = state.conflicts.all().under((round, number)).map(row => row.key().2)
+    Details { number, title: application.title, summary: state.summary(round, number), conflicts }
   })
 }

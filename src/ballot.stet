@@ -98,6 +98,13 @@ pub fn Ballot.hand_to(edit self, reader: Str, now: Moment) {
 
 pub fn Ballot.release(edit self, reader: Str) { _ = @holders.swap_remove(reader) }
 
+// Removes the reader's vote or hold. A match that loses its majority has to be opened again.
+pub fn Ballot.strike(edit self, reader: Str) {
+  _ = @holders.swap_remove(reader)
+  @for_low.swap_remove(reader)
+  @for_high.swap_remove(reader)
+}
+
 pub type Refusal = already_voted | not_handed_out
 
 pub fn Ballot.vote(edit self, reader: Str, side: Side) {

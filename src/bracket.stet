@@ -27,6 +27,8 @@ pub fn Pair.of(one: Int, other: Int) -> Pair? {
   if one == other { none } else { Pair { low: min(one, other), high: max(one, other) } }
 }
 
+pub fn Pair.has(self, number: Int) -> Bool { @low == number or @high == number }
+
 // The order as far as it's known, and the matches that its next place is waiting for.
 pub data Standing { ranked: List<Int>, needed: List<Pair> }
 

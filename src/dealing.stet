@@ -18,7 +18,11 @@ pub fn next_pair(edit state: State, round: Str, reader: Str, now: Moment) -> Hol
 fn choose(state: State, round: Str, reader: Str, now: Moment) -> Pair? {
   for row in state.ballots.all_with_key(it => it.open, round) {
     ((_, pair), ballot) = (row.key(), row.value())
-    if ballot.free_seats(now) > 0 and not ballot.involves(reader) { return pair }
+    if ballot.free_seats(now) > 0
+        and not ballot.involves(reader)
+        and not state.has_conflict(round, pair, reader) {
+      return pair
+    }
   }
 
   none

@@ -9,6 +9,7 @@ import server/http
 import server/saved_state
 import ./access
 import ./applications
+import ./conflicts
 import ./judging
 import ./readers
 import ./results
@@ -19,6 +20,7 @@ fn add_routes(edit router: http.Router<Text>) {
   rounds.add_routes(edit router)
   applications.add_routes(edit router)
   readers.add_routes(edit router)
+  conflicts.add_routes(edit router)
   judging.add_routes(edit router)
   results.add_routes(edit router)
   router.health("/healthz", () => true)

@@ -66,6 +66,10 @@ pub fn new_contest(applications: Size, readers: Size, length: Int = 2, panel: In
 
 pub fn Contest.start(self) { expect admin().post("{@path}/start", "").status() == 200 }
 
+pub fn Contest.add_conflict(self, number: Int, reader: Volunteer) {
+  expect admin().put("{@path}/applications/{number}/conflicts/{reader.id}", "").status() == 204
+}
+
 pub fn Contest.shortlist(self) -> Reply { admin().get("{@path}/shortlist") }
 
 pub fn Contest.places(self) -> List<Int> {

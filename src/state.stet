@@ -67,6 +67,9 @@ pub type State {
   // These are long, so they're kept apart from the rows that are read together.
   pub summaries: store.Table<ApplicationKey, Summary> = store.Table(),
   pub readers: store.Table<Text, Reader, store.InMemory, ReaderIndexes> = store.Table(),
+
+  // By round, application and reader, with when each was entered.
+  pub conflicts: store.Table<(Text, Int, Text), Moment> = store.Table(),
   pub ballots: store.Table<BallotKey, Ballot, store.InMemory, BallotIndexes> = store.Table(),
 }
 
@@ -89,6 +92,10 @@ pub fn State.reader(self, round: Str, id: Str) -> Reader {
   error.found(if reader.round == round { reader } else { none })
 }
 
+pub fn State.has_conflict(self, round: Str, pair: Pair, reader: Str) -> Bool {
+  @conflicts.has((round, pair.low, reader)) or @conflicts.has((round, pair.high, reader))
+}
+
 pub State is saved_state.Stored {
   // This stops a request that was under way when its token was revoked.
   fn check_caller(self, user: saved_state.AppUser, _now: Moment) {
@@ -98,6 +105,6 @@ pub State is saved_state.Stored {
 
   fn rules(_before: State, after: State, edit _tx: Tx) {
     // A new table won't compile until it's listed here.
-    State { rounds: _, applications: _, summaries: _, readers: _, ballots: _ } = after
+    State { rounds: _, applications: _, summaries: _, readers: _, conflicts: _, ballots: _ } = after
   }
 }
