@@ -5,15 +5,17 @@ import server/http { Created, Reply, Request, Response }
 import server/verbs { Verbs }
 import ./access { Admin }
 import ./state { Application, database, max_applications, Summary, Title }
+import ./tournament
 
 pub fn add_routes(edit router: http.Router<Text>) {
   router.write("POST /rounds/:round/applications", enter)
   router.read("GET /rounds/:round/applications", list)
   router.read("GET /rounds/:round/applications/:number", show)
+  router.write("POST /rounds/:round/applications/:number/withdraw", withdraw)
 }
 
 data NewApplication is Json { title: Title, summary: Summary = "" }
-data Listed is Json { number: Int, title: Text }
+data Listed is Json { number: Int, title: Text, withdrawn: Bool }
 
 fn enter(admin: Admin, request: Request, round: Str, new: NewApplication) -> Response {
   database.write(request, admin, (state, _) => {
@@ -29,7 +31,7 @@ fn enter(admin: Admin, request: Request, round: Str, new: NewApplication) -> Res
     number = count + 1
     state.applications.insert((round, number), Application { title: new.title })
     state.summaries.insert((round, number), new.summary)
-    Created(Listed { number, title: new.title }).respond()
+    Created(Listed { number, title: new.title, withdrawn: false }).respond()
   })
 }
 
@@ -39,16 +41,41 @@ fn list(_: Admin, request: Request, round: Str) -> Listing {
   database.read(request, state => {
     _ = state.round(round)
     rows = state.applications.all().under(round).to_list()
-    Listing { applications: rows.map((((_, number), row)) => Listed { number, title: row.title }) }
+    Listing {
+      applications: rows.map((((_, number), row)) => Listed {
+        number,
+        title: row.title,
+        withdrawn: row.is_withdrawn(),
+      }),
+    }
   })
 }
 
-data Details is Json { number: Int, title: Text, summary: Text, conflicts: List<Text> }
+data Details is Json {
+  number: Int,
+  title: Text,
+  summary: Text,
+  withdrawn: Bool,
+  conflicts: List<Text>,
+}
 
 fn show(_: Admin, request: Request, round: Str, number: Int) -> Details {
   database.read(request, state => {
     application = state.application(round, number)
     conflicts = state.conflicts.all().under((round, number)).map(row => row.key().2)
-    Details { number, title: application.title, summary: state.summary(round, number), conflicts }
+    Details {
+      number,
+      title: application.title,
+      summary: state.summary(round, number),
+      withdrawn: application.is_withdrawn(),
+      conflicts,
+    }
+  })
+}
+
+fn withdraw(admin: Admin, request: Request, round: Str, number: Int) -> Response {
+  database.write(request, admin, (state, tx) => {
+    tournament.withdraw(edit state, round, number, tx.now)
+    http.empty(204)
   })
 }

@@ -1,6 +1,6 @@
 import json
 import server/scenarios { kill, start }
-import ./scenes { admin, new_round, with_server }
+import ./scenes { admin, by_number, new_contest, new_round, with_server }
 
 with scenarios
 
@@ -31,5 +31,54 @@ test "an application needs a round, a title and a summary that fits" {
       body = json.object().put("title", "Choir").put("summary", "é".repeat(size)).finish()
       expect admin().post("{round}/applications", body).status() == status
     }
+  })
+}
+
+test "any withdrawal keeps every settled comparison, and the order of the other places" {
+  with_server(() => {
+    contest = new_contest(applications: 5, readers: 3, length: 3)
+    contest.start()
+    contest.play(by_number)
+    before = contest.shortlist()
+
+    number = each(1..=5)
+    for _ in 0..2 { contest.withdraw(number) }
+    after = contest.shortlist()
+    expect after.json_at("comparisons") == before.json_at("comparisons")
+    expect after.json_at("withdrawn") == "[{number}]"
+    expect admin().get("{contest.path}/applications/{number}").json_at("withdrawn") == "true"
+    others = [1, 2, 3, 4, 5].filter(other => other != number)
+
+    // 4 has already beaten 5, so a place that falls free is filled with no new match.
+    expect contest.places() == others[..3] and after.text_at("status") == "finished"
+  })
+}
+
+test "a withdrawal takes back its own pair, and leaves the other matches as they were" {
+  with_server(() => {
+    contest = new_contest(applications: 4, readers: 3, length: 1)
+    [ann, bo, cy] = contest.readers else panic("three readers")
+    contest.start()
+    expect ann.next() == (1, 2) and bo.next() == (1, 2) and cy.next() == (3, 4)
+    expect ann.vote(1, 2).status() == 204
+
+    contest.withdraw(1)
+    expect bo.vote(1, 2).text_at("error") == "not_your_pair"
+    expect cy.vote(3, 4).status() == 204
+    bo.judge(3, 4)
+    expect bo.next() == (2, 3)
+  })
+}
+
+test "a round from which everyone withdraws ends with no places" {
+  with_server(() => {
+    contest = new_contest(applications: 2, readers: 1)
+    contest.withdraw(2)
+    contest.start()
+    expect contest.places() == [1]
+
+    contest.withdraw(1)
+    expect contest.places() == [] and contest.readers[0].next_status() == "finished"
+    expect admin().post("{contest.path}/applications/3/withdraw", "").status() == 404
   })
 }

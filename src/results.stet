@@ -19,6 +19,7 @@ data Shortlist is Json {
   status: tournament.Status,
   places: List<Place>,
   comparisons: List<Comparison>,
+  withdrawn: List<Int>,  // They can be in comparisons, but never have a place.
 }
 
 fn shortlist(_: Admin, request: Request, round: Str) -> Shortlist {
@@ -32,7 +33,8 @@ fn shortlist(_: Admin, request: Request, round: Str) -> Shortlist {
       comparisons.push(comparison(row.key().1, row.value()) else continue)
     }
 
-    Shortlist { status: tournament.status(state, round), places, comparisons }
+    withdrawn = tournament.withdrawals(state, round).keys()
+    Shortlist { status: tournament.status(state, round), places, comparisons, withdrawn }
   })
 }
 

@@ -70,6 +70,10 @@ pub fn Contest.add_conflict(self, number: Int, reader: Volunteer) {
   expect admin().put("{@path}/applications/{number}/conflicts/{reader.id}", "").status() == 204
 }
 
+pub fn Contest.withdraw(self, number: Int) {
+  expect admin().post("{@path}/applications/{number}/withdraw", "").status() == 204
+}
+
 pub fn Contest.shortlist(self) -> Reply { admin().get("{@path}/shortlist") }
 
 pub fn Contest.places(self) -> List<Int> {

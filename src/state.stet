@@ -23,7 +23,12 @@ pub data Round {
   has_started: Bool = false,
 }
 
-pub data Application { title: Title }
+pub data Application {
+  title: Title,
+  withdrawal: Int? = none,  // If it has withdrawn, how many in its round had done so before it.
+}
+
+pub fn Application.is_withdrawn(self) -> Bool { @withdrawal is not none }
 
 // A round's id, and a number from 1 up in the order that its applications were entered.
 pub type ApplicationKey = (Text, Int)

@@ -12,7 +12,16 @@ fn field(state: State, round: Str) -> Field {
     wins.add(if side is :low { (pair.low, pair.high) } else { (pair.high, pair.low) })
   }
 
-  Field { size: state.applications.count_under(round), withdrawn: Map(), wins }
+  Field { size: state.applications.count_under(round), withdrawn: withdrawals(state, round), wins }
+}
+
+pub fn withdrawals(state: State, round: Str) -> Map<Int, Int> {
+  var turns = Map<Int, Int>()
+  for row in state.applications.all().under(round) {
+    if row.value().withdrawal is some(turn) { turns[row.key().1] = turn }
+  }
+
+  turns
 }
 
 // No place is given before the round starts, since more applications may come.
@@ -51,6 +60,15 @@ pub fn status(state: State, round: Str) -> Status {
 
 pub fn start(edit state: State, round: Str, now: Moment) {
   if not state.rounds.update(round, rules => rules.has_started = true) { fail error.not_found() }
+  advance(edit state, round, now)
+}
+
+pub fn withdraw(edit state: State, round: Str, number: Int, now: Moment) {
+  var application = state.application(round, number)
+  if application.is_withdrawn() { return }
+
+  application.withdrawal = withdrawals(state, round).size
+  state.applications.put((round, number), application)
   advance(edit state, round, now)
 }
 
