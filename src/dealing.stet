@@ -1,4 +1,6 @@
-// Chooses which pair a reader is handed.
+// Chooses which pair a reader is handed. It favors readers who already know one of the pair, since
+// they have less to read.
+import ./ballot { Ballot }
 import ./bracket { Pair }
 import ./state { State }
 
@@ -15,15 +17,43 @@ pub fn next_pair(edit state: State, round: Str, reader: Str, now: Moment) -> Hol
   Hold { pair, handed_at: now }
 }
 
+// Of the matches that the reader may have, returns the first of those that they know the most of.
 fn choose(state: State, round: Str, reader: Str, now: Moment) -> Pair? {
+  head_start = state.round(round).head_start()
+  var best: Pair? = none, most_known = -1
   for row in state.ballots.all_with_key(it => it.open, round) {
     ((_, pair), ballot) = (row.key(), row.value())
-    if ballot.free_seats(now) > 0
-        and not ballot.involves(reader)
-        and not state.has_conflict(round, pair, reader) {
-      return pair
+    if ballot.free_seats(now) == 0 { continue }
+
+    known = [pair.low, pair.high].count(number => state.readings.has((round, number, reader)))
+    if known <= most_known or not may_join(state, round, pair, ballot, reader) { continue }
+
+    is_new = ballot.open_since is some(opened) and now - opened < head_start
+    if known == 0
+        and is_new
+        and familiar_readers(state, round, pair, ballot) >= ballot.free_seats(now) {
+      continue  // Its seats are being kept for them.
     }
+
+    best = pair
+    most_known = known
   }
 
-  none
+  best
+}
+
+fn may_join(state: State, round: Str, pair: Pair, ballot: Ballot, reader: Str) -> Bool {
+  not ballot.involves(reader) and not state.has_conflict(round, pair, reader)
+}
+
+// How many readers know one of the pair, and could still take a seat.
+fn familiar_readers(state: State, round: Str, pair: Pair, ballot: Ballot) -> Int {
+  var familiar = Set<Text>()
+  for number in [pair.low, pair.high] {
+    for row in state.readings.all().under((round, number)) { familiar.add(row.key().2) }
+  }
+
+  familiar.count(
+    id => state.reader(round, id).is_active() and may_join(state, round, pair, ballot, id)
+  )
 }

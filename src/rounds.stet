@@ -4,7 +4,7 @@ import server/http { Created, Reply, Request, Response }
 import server/verbs { Verbs }
 import ./access { Admin }
 import ./ballot { PanelSize }
-import ./state { database, Round, ShortlistLength, State, Title }
+import ./state { database, HeadStartMinutes, Round, ShortlistLength, State, Title }
 import ./tournament
 
 pub fn add_routes(edit router: http.Router<Text>) {
@@ -20,15 +20,28 @@ data RoundView is Json {
   title: Text,
   shortlist_length: Int,
   panel_size: Int,
+  head_start_minutes: Int,
   status: tournament.Status,
 }
 
 fn view(state: State, id: Str) -> RoundView {
-  Round { title, shortlist_length, panel_size, .. } = state.round(id)
-  RoundView { id, title, shortlist_length, panel_size, status: tournament.status(state, id) }
+  Round { title, shortlist_length, panel_size, head_start_minutes, .. } = state.round(id)
+  RoundView {
+    id,
+    title,
+    shortlist_length,
+    panel_size,
+    head_start_minutes,
+    status: tournament.status(state, id),
+  }
 }
 
-data NewRound is Json { title: Title, shortlist_length: ShortlistLength, panel_size: PanelSize = 3 }
+data NewRound is Json {
+  title: Title,
+  shortlist_length: ShortlistLength,
+  panel_size: PanelSize = 3,
+  head_start_minutes: HeadStartMinutes = 60,
+}
 
 fn create(admin: Admin, request: Request, new: NewRound) -> Response {
   database.write(request, admin, (state, tx) => {
@@ -37,6 +50,7 @@ fn create(admin: Admin, request: Request, new: NewRound) -> Response {
       title: new.title,
       shortlist_length: new.shortlist_length,
       panel_size: new.panel_size,
+      head_start_minutes: new.head_start_minutes,
     }
 
     state.rounds.insert(id, round)

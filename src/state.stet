@@ -14,14 +14,19 @@ pub type Title = Text
 
 pub type Summary = Text where it.char_count() <= 20_000, "must have at most 20,000 characters"
 pub type ShortlistLength = Int where 1 <= it <= max_applications
+pub type HeadStartMinutes = Int where 0 <= it <= 7 * 24 * 60
 
 // One competition for grants.
 pub data Round {
   title: Title,
   shortlist_length: ShortlistLength,
   panel_size: PanelSize,
+  head_start_minutes: HeadStartMinutes,
   has_started: Bool = false,
 }
+
+// How long a new match is kept for the readers who know one of the pair.
+pub fn Round.head_start(self) -> Duration { 1m * @head_start_minutes }
 
 pub data Application {
   title: Title,
@@ -75,6 +80,9 @@ pub type State {
 
   // By round, application and reader, with when each was entered.
   pub conflicts: store.Table<(Text, Int, Text), Moment> = store.Table(),
+
+  // The same, for each application that a reader knows, with when they last voted on it.
+  pub readings: store.Table<(Text, Int, Text), Moment> = store.Table(),
   pub ballots: store.Table<BallotKey, Ballot, store.InMemory, BallotIndexes> = store.Table(),
 }
 
@@ -110,6 +118,14 @@ pub State is saved_state.Stored {
 
   fn rules(_before: State, after: State, edit _tx: Tx) {
     // A new table won't compile until it's listed here.
-    State { rounds: _, applications: _, summaries: _, readers: _, conflicts: _, ballots: _ } = after
+    State {
+      rounds: _,
+      applications: _,
+      summaries: _,
+      readers: _,
+      conflicts: _,
+      readings: _,
+      ballots: _,
+    } = after
   }
 }

@@ -81,6 +81,7 @@ pub fn vote(edit state: State, round: Str, reader: Str, winner: Int, loser: Int,
 
   is_settled = ballot.winner() is not none
   state.ballots.put((round, pair), ballot)
+  for number in [winner, loser] { state.readings.put((round, number, reader), now) }
   if is_settled { advance(edit state, round, now) }
 }
 
