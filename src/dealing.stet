@@ -17,6 +17,12 @@ pub fn next_pair(edit state: State, round: Str, reader: Str, now: Moment) -> Hol
   Hold { pair, handed_at: now }
 }
 
+// Gives up the pair that the reader holds, if there is one.
+pub fn take_back(edit state: State, reader: Str) {
+  (key, _) = state.ballots.find(it => it.holder, reader) else return
+  _ = state.ballots.update(key, ballot => ballot.release(reader))
+}
+
 // Of the matches that the reader may have, returns the first of those that they know the most of.
 fn choose(state: State, round: Str, reader: Str, now: Moment) -> Pair? {
   head_start = state.round(round).head_start()
@@ -42,7 +48,7 @@ fn choose(state: State, round: Str, reader: Str, now: Moment) -> Pair? {
   best
 }
 
-fn may_join(state: State, round: Str, pair: Pair, ballot: Ballot, reader: Str) -> Bool {
+pub fn may_join(state: State, round: Str, pair: Pair, ballot: Ballot, reader: Str) -> Bool {
   not ballot.involves(reader) and not state.has_conflict(round, pair, reader)
 }
 

@@ -11,6 +11,7 @@ import ./access
 import ./applications
 import ./conflicts
 import ./judging
+import ./progress
 import ./readers
 import ./results
 import ./rounds
@@ -22,6 +23,7 @@ fn add_routes(edit router: http.Router<Text>) {
   readers.add_routes(edit router)
   conflicts.add_routes(edit router)
   judging.add_routes(edit router)
+  progress.add_routes(edit router)
   results.add_routes(edit router)
   router.health("/healthz", () => true)
 }

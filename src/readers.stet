@@ -6,6 +6,7 @@ import server/auth
 import server/http { Created, Reply, Request, Response, SignedIn }
 import server/verbs { Verbs }
 import ./access { Admin }
+import ./dealing
 import ./state { database, max_readers, Reader, Title }
 
 pub fn add_routes(edit router: http.Router<Text>) {
@@ -63,9 +64,11 @@ fn replace_token(admin: Admin, request: Request, round: Str, reader: Str) -> Res
   })
 }
 
+// The reader's votes stand.
 fn revoke_token(admin: Admin, request: Request, round: Str, reader: Str) -> Response {
   database.write(request, admin, (state, _) => {
     state.readers.put(reader, Reader { ..state.reader(round, reader), token_hash: none })
+    dealing.take_back(edit state, reader)
     http.empty(204)
   })
 }

@@ -1,5 +1,5 @@
 import server/scenarios { count_writes_containing }
-import ./scenes { admin, new_reader, new_round, with_server, with_token }
+import ./scenes { admin, new_contest, new_reader, new_round, with_server, with_token }
 
 with scenarios
 
@@ -44,5 +44,18 @@ test "a token isn't written to the disk" {
     created = admin().post("{new_round()}/readers", `{"name":"Annabel Lee"}`)
     expect count_writes_containing("Annabel Lee") > 0
     expect count_writes_containing(created.text_at("token")) == 0
+  })
+}
+
+test "revoking a token frees the reader's pair, and keeps their votes" {
+  with_server(() => {
+    contest = new_contest(applications: 4, readers: 2, panel: 1)
+    [ann, bo] = contest.readers else panic("two readers")
+    contest.start()
+    ann.judge(1, 2)
+    expect ann.next() == (3, 4)
+
+    expect admin().delete("{contest.path}/readers/{ann.id}/token").status() == 204
+    expect bo.next() == (3, 4) and contest.shortlist().int_at("comparisons.size") == 1
   })
 }
