@@ -116,16 +116,76 @@ pub State is saved_state.Stored {
     if @readers.get(user.id)?.token_hash != hash { fail error.new(401, code: "token_revoked") }
   }
 
-  fn rules(_before: State, after: State, edit _tx: Tx) {
+  // The routes refuse a bad request themselves. These are for the day that one has a bug.
+  fn rules(before: State, after: State, edit tx: Tx) {
     // A new table won't compile until it's listed here.
-    State {
-      rounds: _,
-      applications: _,
-      summaries: _,
-      readers: _,
-      conflicts: _,
-      readings: _,
-      ballots: _,
-    } = after
+    State { rounds, applications, summaries: _, readers: _, conflicts, readings: _, ballots } =
+      after
+
+    no_conflicted_judge = ballots.all_changes(before.ballots, ((round, pair), _, new) => {
+      ballot = new else return true
+      ballot.for_low.all(reader => not after.has_conflict(round, pair, reader))
+        and ballot.for_high.all(reader => not after.has_conflict(round, pair, reader))
+        and ballot.holders.all((reader, _) => not after.has_conflict(round, pair, reader))
+    })
+
+    tx.guard_rule(
+      "nobody judges an application that they have a conflict with",
+      no_conflicted_judge,
+    )
+
+    is_struck_out = conflicts.all_changes(before.conflicts, ((round, number, reader), _, _) => {
+      not ballots.all()
+        .under(round)
+        .any(row => row.key().1.has(number) and row.value().involves(reader))
+    })
+
+    tx.guard_rule("a new conflict strikes out the reader's votes", is_struck_out)
+
+    conflicts_stay = conflicts.all_old_rows(before.conflicts, _ => false)
+    tx.guard_rule("a conflict is never taken back", conflicts_stay)
+
+    votes_stand = ballots.all_changes(before.ballots, ((round, pair), was, new) => {
+      earlier = was else return true
+      later = new else return false
+      earlier.for_low.all(
+        reader => later.for_low.has(reader) or after.has_conflict(round, pair, reader)
+      )
+        and earlier.for_high.all(
+          reader => later.for_high.has(reader) or after.has_conflict(round, pair, reader)
+        )
+    })
+
+    tx.guard_rule("only a conflict removes or changes a vote", votes_stand)
+
+    own_votes = ballots.all_changes(before.ballots, (_, was, new) => {
+      later = new else return true
+      earlier = was else return later.for_low.is_empty() and later.for_high.is_empty()
+      later.for_low.all(
+        reader => earlier.for_low.has(reader) or is_turn_of(earlier, reader, tx.user_id)
+      )
+        and later.for_high.all(
+          reader => earlier.for_high.has(reader) or is_turn_of(earlier, reader, tx.user_id)
+        )
+    })
+
+    tx.guard_rule("a reader casts only their own vote, on a pair that they hold", own_votes)
+
+    full_panel = rounds.all_changes(
+      before.rounds,
+      (_, was, new) => was is none or was?.panel_size == new?.panel_size,
+    )
+      and ballots.all_changes(before.ballots, ((round, _), was, new) => {
+        new?.panel_size == (was?.panel_size else rounds.get(round)?.panel_size)
+      })
+
+    tx.guard_rule("a match has the panel that its round began with", full_panel)
+
+    withdrawals_stay = applications.all_old_rows(before.applications, row => not row.is_withdrawn())
+    tx.guard_rule("a withdrawal is final", withdrawals_stay)
   }
+}
+
+fn is_turn_of(ballot: Ballot, voter: Str, caller: Str) -> Bool {
+  voter == caller and ballot.holders.has(voter)
 }

@@ -1,0 +1,88 @@
+// These tests break each of `State.rules` on purpose. The routes never do, so nothing else would
+// notice if a rule were weakened.
+
+const now = Moment.epoch()
+const key: BallotKey = ("spring", Pair { low: 1, high: 2 })
+
+// Ann has voted for application 1, Bo holds the pair, Cy has a conflict with 2, and 3 has
+// withdrawn.
+fn midway() -> State {
+  var state = State {}, ballot = Ballot(5)
+  round = Round { title: "Spring", shortlist_length: 1, panel_size: 5, head_start_minutes: 0 }
+  state.rounds.put("spring", round)
+  state.applications.put(("spring", 3), Application { title: "Choir", withdrawal: 0 })
+  state.conflicts.put(("spring", 2, "cy"), now)
+  ballot.open(now)
+  for reader in ["ann", "bo"] { ballot.hand_to(reader, now) }
+  ballot.vote("ann", :low)
+  state.ballots.put(key, ballot)
+  state
+}
+
+// Returns the name of the rule that this edit breaks, or "".
+fn broken_by(user_id: Str, make_edit: fn(edit State)) -> Text {
+  before = midway()
+  var after = copy before, tx = saved_state.fake_tx(user_id, now)
+  make_edit(edit after)
+  saved_state.run_rules(before, after, edit tx)
+  tx.broken_rule?.text() else ""
+}
+
+fn broken_by_ballot(user_id: Str, make_edit: fn(edit Ballot)) -> Text {
+  broken_by(user_id, state => {
+    _ = state.ballots.update(key, ballot => make_edit(edit ballot))
+  })
+}
+
+fn cast(edit ballot: Ballot, reader: Str) {
+  ballot.vote(reader, :high) catch _ { panic("the reader holds the pair") }
+}
+
+test "nobody judges an application that they have a conflict with" {
+  expect broken_by_ballot("di", ballot => ballot.hand_to("di", now)) == ""
+  expect broken_by_ballot("cy", ballot => ballot.hand_to("cy", now)).starts_with("nobody judges")
+}
+
+test "a new conflict strikes out the reader's votes" {
+  (reader, number) = (each("ann", "bo"), each(1, 2))
+  expect broken_by("", state => state.conflicts.put(("spring", number, reader), now))
+    .starts_with("a new conflict")
+
+  expect broken_by("", state => {
+    state.conflicts.put(("spring", number, reader), now)
+    _ = state.ballots.update(key, ballot => ballot.strike(reader))
+  }) == ""
+}
+
+test "a conflict is never taken back" {
+  expect broken_by("", state => state.conflicts.remove(("spring", 2, "cy"))).contains("taken back")
+}
+
+test "only a conflict removes or changes a vote" {
+  expect broken_by_ballot("ann", ballot => ballot.strike("ann")).starts_with("only a conflict")
+  expect broken_by("", state => state.ballots.remove(key)).starts_with("only a conflict")
+}
+
+test "a reader casts only their own vote, on a pair that they hold" {
+  expect broken_by_ballot("bo", ballot => cast(edit ballot, "bo")) == ""
+  expect broken_by_ballot("di", ballot => cast(edit ballot, "bo")).contains("their own vote")
+  expect broken_by_ballot("di", ballot => {
+    ballot.hand_to("di", now)
+    cast(edit ballot, "di")
+  }).contains("that they hold")
+}
+
+test "a match has the panel that its round began with" {
+  other: BallotKey = ("spring", Pair { low: 1, high: 4 })
+  expect broken_by("", state => state.ballots.put(other, Ballot(5))) == ""
+  expect broken_by("", state => state.ballots.put(other, Ballot(3))).contains("panel")
+  expect broken_by("", state => {
+    _ = state.rounds.update("spring", round => round.panel_size = 3)
+  }).contains("panel")
+}
+
+test "a withdrawal is final" {
+  expect broken_by("", state => state.applications.put(("spring", 3), Application {
+    title: "Choir",
+  })) == "a withdrawal is final"
+}
