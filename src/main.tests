@@ -1,0 +1,116 @@
+// Tests of the whole server: who may call what, calls that overlap, and a disk that fails.
+import json
+import tasks
+import server/access_test { Customer }
+import server/request_search
+import server/scenarios
+import ./scenes { admin, by_number, new_contest, new_reader, new_round, with_server }
+
+with scenarios
+
+test "readers who ask at once get only the seats that a majority needs" {
+  with_server(() => {
+    contest = new_contest(applications: 2, readers: 4)
+    contest.start()
+    pairs = simulate(only: [], () => tasks.map_index(4, i => contest.readers[i].next()))
+    expect pairs.count(pair => pair is not none) == 2
+  })
+}
+
+test "of two votes that one reader sends at once, one counts" {
+  with_server(() => {
+    contest = new_contest(applications: 2, readers: 2)
+    [ann, bo] = contest.readers else panic("two readers")
+    contest.start()
+    expect ann.next() == (1, 2) and bo.next() == (1, 2)
+
+    statuses = simulate(only: [], () => tasks.map_index(2, _ => ann.vote(1, 2).status()))
+    expect statuses.sorted() == [204, 409] and contest.places() == []
+  })
+}
+
+test "a vote that races with its reader's conflict never counts" {
+  with_server(() => {
+    contest = new_contest(applications: 2, readers: 1, panel: 1)
+    ann = contest.readers[0]
+    contest.start()
+    expect ann.next() == (1, 2)
+
+    simulate(only: [], () => {
+      _ = tasks.all(() => ann.vote(1, 2), () => contest.add_conflict(1, ann))
+    })
+
+    expect contest.places() == [] and contest.shortlist().int_at("comparisons.size") == 0
+  })
+}
+
+test "a vote that races with its token's revocation counts only if it's acknowledged" {
+  with_server(() => {
+    contest = new_contest(applications: 2, readers: 1, panel: 1)
+    ann = contest.readers[0]
+    contest.start()
+    expect ann.next() == (1, 2)
+
+    (reply, _) = simulate(only: [], () => {
+      tasks.all(() => ann.vote(1, 2), () => admin().delete("{contest.path}/readers/{ann.id}/token"))
+    })
+
+    expect reply.status() == if contest.places() == [1, 2] { 204 } else { 401 }
+  })
+}
+
+test "whatever fails, an acknowledged vote is kept and a retry doesn't count twice" {
+  with_server(() => {
+    contest = new_contest(applications: 3, readers: 2)
+    contest.start()
+    for reader in contest.readers { expect reader.next() == (2, 3) }
+    replies = simulate(() => tasks.map_index(2, i => contest.readers[i].vote(2, 3)))
+
+    matches = admin().get("{contest.path}/matches")
+    voters = matches.json_at("matches.{matches.int_at("matches.size") - 1}.pair.0.voters")
+    for i, reader in contest.readers {
+      is_saved = voters.contains(reader.id)
+      if replies[i].end is :status(204) { expect is_saved }
+      expect reader.vote(2, 3).status() == if is_saved { 409 } else { 204 }
+    }
+
+    // The next match was opened in the same change that settled this one.
+    expect contest.shortlist().int_at("comparisons.0.votes_for") == 2
+    contest.play(by_number)
+    expect contest.places() == [1, 2]
+  })
+}
+
+// A customer is a round's readers. The set-up passes through each of a round's states.
+fn set_up_customer(name: Str) -> Customer {
+  round = new_round(length: 2, panel: 1)
+  for number in 1..=5 {
+    body = json.object().put("title", "{name}'s project {number}").put("summary", "{name}'s plan")
+    _ = admin().post("{round}/applications", body.finish())
+  }
+
+  (reader, spare) = (new_reader(round, name), new_reader(round, "{name}'s spare"))
+  _ = admin().put("{round}/applications/5/conflicts/{spare.id}", "")
+  _ = admin().post("{round}/start", "")
+  reader.judge(1, 2)
+  _ = admin().post("{round}/applications/4/withdraw", "")
+  _ = reader.next()
+  _ = admin().post("{new_round()}/applications", json.object().put("title", name).finish())
+  Customer {
+    people: [reader.client],
+    staff: [admin()],
+    staff_only: ["/rounds/*"],
+    leavers: [
+      (spare.client, admin().new_request("DELETE", "{round}/readers/{spare.id}/token", "")),
+    ],
+  }
+}
+
+test "a reader reaches only their own round, and none of the administrator's routes" {
+  set_time_limit(5m)
+  access_test.run(with_server, set_up_customer)
+}
+
+test "no sequence of requests breaks a rule" (seed: request_search.Seed) {
+  request_search.run(with_server, seed, set_up_customer)
+}
