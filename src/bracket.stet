@@ -32,8 +32,80 @@ pub fn Pair.has(self, number: Int) -> Bool { @low == number or @high == number }
 // The order as far as it's known, and the matches that its next place is waiting for.
 pub data Standing { ranked: List<Int>, needed: List<Pair> }
 
+// Any way of scoring the applications. The claims below hold for all of them at once.
+spec fn score(scores: [Int], number: Int) -> Int { scores.get(number) else 0 }
+
+// No settled match was won by the side with the lower score.
+spec fn Field.agrees_with(self, scores: [Int]) -> Bool {
+  every win in @wins { score(scores, win.0) >= score(scores, win.1) }
+}
+
+spec fn is_descending(ranked: [Int], scores: [Int]) -> Bool {
+  every i in 0..ranked.size {
+    every j in i..ranked.size { score(scores, ranked[i]) >= score(scores, ranked[j]) }
+  }
+}
+
+// Nobody in `from..to` who is still in the running was left out in favor of a lower score.
+spec fn Field.passes_nobody_over(self, ranked: [Int], from: Int, to: Int, scores: [Int]) -> Bool {
+  every number in from..to {
+    if not @withdrawn.has(number) and not ranked.has(number) {
+      every placed in ranked { score(scores, placed) >= score(scores, number) }
+    }
+  }
+}
+
+spec fn Field.is_all_ranked(self, ranked: [Int], from: Int, to: Int) -> Bool {
+  every number in from..to { @withdrawn.has(number) or ranked.has(number) }
+}
+
+spec fn has_each_once(ranked: [Int], from: Int, to: Int) -> Bool {
+  (every number in ranked { from <= number < to }) and every i in 0..ranked.size {
+    every j in i + 1..ranked.size { ranked[i] != ranked[j] }
+  }
+}
+
+spec fn Field.are_playable(self, pairs: [Pair]) -> Bool {
+  every pair in pairs {
+    1 <= pair.low
+      and pair.high <= @size
+      and not @withdrawn.has(pair.low)
+      and not @withdrawn.has(pair.high)
+      and not @wins.has((pair.low, pair.high))
+      and not @wins.has((pair.high, pair.low))
+  }
+}
+
+// What's true of the standing of the applications in `from..to`.
+spec fn Field.is_standing_of(self, standing: Standing, from: Int, to: Int) -> Bool {
+  has_each_once(standing.ranked, from, to)
+    and @are_playable(standing.needed)
+    and (standing.needed.size > 0 or @is_all_ranked(standing.ranked, from, to))
+}
+
+spec fn Field.is_on_merit(self, ranked: [Int], from: Int, to: Int) -> Bool {
+  every scores: List<Int> {
+    if @agrees_with(scores) {
+      is_descending(ranked, scores) and @passes_nobody_over(ranked, from, to, scores)
+    }
+  }
+}
+
 // The first `length` places. It's finished when it needs no match.
 pub fn shortlist(field: Field, length: Size) -> Standing {
+  claim result.ranked.size <= length and has_each_once(result.ranked, 1, field.size + 1)
+  claim every number in result.ranked { not field.withdrawn.has(number) }
+  claim field.is_on_merit(result.ranked, 1, field.size + 1)
+
+  // It asks for no match that's settled or has a withdrawn side, and for none once it's full.
+  claim field.are_playable(result.needed)
+  claim if result.ranked.size == length { result.needed.is_empty() }
+
+  // It doesn't stop early.
+  claim if result.needed.is_empty() {
+    result.ranked.size == length or field.is_all_ranked(result.ranked, 1, field.size + 1)
+  }
+
   whole = play(field, 1, field.size + 1)
   places = whole.ranked.filter(number => not field.withdrawn.has(number))
   if places.size >= length { return Standing { ranked: places[..length], needed: [] } }
@@ -44,18 +116,65 @@ pub fn shortlist(field: Field, length: Size) -> Standing {
 // Ranks the applications in `from..to`. A withdrawn one keeps its seat for as long as its matches
 // are settled, so that its leaving doesn't undo what was decided through it.
 fn play(field: Field, from: Int, to: Int) -> Standing {
-  require 1 <= from <= to
+  require 1 <= from <= to <= field.size + 1
+  decreases to - from
+  claim terminates
+  claim field.is_standing_of(result, from, to)
+  claim field.is_on_merit(result.ranked, from, to)
 
   if to == from { return Standing { ranked: [], needed: [] } }
   if to - from == 1 { return Standing { ranked: [from], needed: [] } }
 
   middle = from + (to - from) / 2
-  merge(field, play(field, from, middle), play(field, middle, to))
+  // allow(deep-input): each call halves the range
+  merge(field, play(field, from, middle), play(field, middle, to), from, middle, to)
 }
 
-fn merge(field: Field, left: Standing, right: Standing) -> Standing {
+// `left` is the standing of `from..middle`, and `right` is that of `middle..to`.
+fn merge(
+  field: Field,
+  left: Standing,
+  right: Standing,
+  from: Int,
+  middle: Int,
+  to: Int,
+) -> Standing {
+  require 1 <= from <= middle <= to <= field.size + 1
+  proved require field.is_standing_of(left, from, middle)
+    and field.is_standing_of(right, middle, to)
+  proved require field.is_on_merit(left.ranked, from, middle)
+    and field.is_on_merit(right.ranked, middle, to)
+  claim field.is_standing_of(result, from, to)
+  claim field.is_on_merit(result.ranked, from, to)
+
   var ranked = List<Int>(), at_left = 0, at_right = 0
   while at_left < left.ranked.size and at_right < right.ranked.size {
+    invariant 0 <= at_left <= left.ranked.size and 0 <= at_right <= right.ranked.size
+    invariant has_each_once(ranked, from, to)
+    invariant every i in 0..at_left {
+      field.withdrawn.has(left.ranked[i]) or ranked.has(left.ranked[i])
+    }
+
+    invariant every i in 0..at_right {
+      field.withdrawn.has(right.ranked[i]) or ranked.has(right.ranked[i])
+    }
+
+    invariant every i in at_left..left.ranked.size { not ranked.has(left.ranked[i]) }
+    invariant every i in at_right..right.ranked.size { not ranked.has(right.ranked[i]) }
+    invariant field.is_on_merit(ranked, from, to)
+    invariant every scores: List<Int> {
+      if field.agrees_with(scores) {
+        every placed in ranked {
+          (every i in at_left..left.ranked.size {
+            score(scores, placed) >= score(scores, left.ranked[i])
+          })
+            and every i in at_right..right.ranked.size {
+              score(scores, placed) >= score(scores, right.ranked[i])
+            }
+        }
+      }
+    }
+
     (low, high) = (left.ranked[at_left], right.ranked[at_right])
     if field.wins.has((low, high)) {
       ranked.push(low)
