@@ -112,13 +112,15 @@ pub fn Ballot.vote(edit self, reader: Str, side: Side) {
   claim if (old self).has_vote_by(reader) { fails Refusal.already_voted }
   claim if fails { identical(self, old self) }
 
-  // The vote counts once, for the side that was chosen.
-  claim if succeeds and side is :low {
-    @for_low.has(reader) and @for_low.size == old @for_low.size + 1 and @for_high == old @for_high
-  }
-
-  claim if succeeds and side is :high {
-    @for_high.has(reader) and @for_high.size == old @for_high.size + 1 and @for_low == old @for_low
+  // The vote counts once, for the side that was chosen, and nobody else's changes.
+  claim @panel_size == old @panel_size
+  claim if succeeds {
+    every other: Text {
+      @for_low.has(other) == ((old @for_low).has(other) or (other == reader and side is :low))
+        and @for_high.has(other)
+          == ((old @for_high).has(other) or (other == reader and side is :high))
+        and @holders.has(other) == ((old @holders).has(other) and other != reader)
+    }
   }
 
   // A vote closes the match exactly when it makes a majority.

@@ -126,6 +126,7 @@ fn play(field: Field, from: Int, to: Int) -> Standing {
   if to - from == 1 { return Standing { ranked: [from], needed: [] } }
 
   middle = from + (to - from) / 2
+
   // allow(deep-input): each call halves the range
   merge(field, play(field, from, middle), play(field, middle, to), from, middle, to)
 }

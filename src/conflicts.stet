@@ -3,7 +3,8 @@
 import server/http { Request, Response }
 import server/verbs { Verbs }
 import ./access { Admin }
-import ./state { database, State }
+import ./ballot { Ballot }
+import ./state { BallotKey, database, State }
 import ./tournament
 
 pub fn add_routes(edit router: http.Router<Text>) {
@@ -27,8 +28,26 @@ fn enter(admin: Admin, request: Request, round: Str, number: Int, reader: Str) -
 
 // Takes the reader out of each of this application's matches. Returns whether they were in any.
 fn strike_out(edit state: State, round: Str, number: Int, reader: Str) -> Bool {
+  claim identical(state, State { ..old state, ballots: state.ballots })
+  claim every key: BallotKey {
+    if key.0 == round and key.1.has(number) {
+      is_struck((old state).ballots.row(key), state.ballots.row(key), reader)
+    } else {
+      identical(state.ballots.row(key), (old state).ballots.row(key))
+    }
+  }
+
+  keys = state.ballots.keys_in(:under(round))
   var was_involved = false
-  for key in state.ballots.keys_in(:under(round)) {
+  for done, key in keys {
+    invariant every other: BallotKey {
+      if keys[..done].has(other) and other.1.has(number) {
+        is_struck((old state).ballots.row(other), state.ballots.row(other), reader)
+      } else {
+        identical(state.ballots.row(other), (old state).ballots.row(other))
+      }
+    }
+
     if not key.1.has(number) { continue }
 
     var ballot = state.ballots.get(key) else panic("the key was just listed")
@@ -40,4 +59,15 @@ fn strike_out(edit state: State, round: Str, number: Int, reader: Str) -> Bool {
   }
 
   was_involved
+}
+
+// The reader is out of the match, and everyone else is in it as they were.
+spec fn is_struck(before: Ballot?, after: Ballot?, reader: Str) -> Bool {
+  was = before else return after is none
+  ballot = after else return false
+  ballot.panel_size == was.panel_size and every other: Text {
+    ballot.for_low.has(other) == (was.for_low.has(other) and other != reader)
+      and ballot.for_high.has(other) == (was.for_high.has(other) and other != reader)
+      and ballot.holders.has(other) == (was.holders.has(other) and other != reader)
+  }
 }

@@ -25,9 +25,13 @@ pub fn take_back(edit state: State, reader: Str) {
 
 // Of the matches that the reader may have, returns the first of those that they know the most of.
 fn choose(state: State, round: Str, reader: Str, now: Moment) -> Pair? {
+  claim if succeeds and result is some(chosen) { not state.has_conflict(round, chosen, reader) }
+
   head_start = state.round(round).head_start()
   var best: Pair? = none, most_known = -1
   for row in state.ballots.all_with_key(it => it.open, round) {
+    invariant if best is some(chosen) { not state.has_conflict(round, chosen, reader) }
+
     ((_, pair), ballot) = (row.key(), row.value())
     if ballot.free_seats(now) == 0 { continue }
 

@@ -143,7 +143,8 @@ pub State is saved_state.Stored {
     tx.guard_rule("a new conflict strikes out the reader's votes", is_struck_out)
 
     conflicts_stay = conflicts.all_old_rows(before.conflicts, _ => false)
-    tx.guard_rule("a conflict is never taken back", conflicts_stay)
+    kept_conflicts_stay = tx.keeps_rule("a conflict is never taken back", conflicts_stay)
+    proved require kept_conflicts_stay
 
     votes_stand = ballots.all_changes(before.ballots, ((round, pair), was, new) => {
       earlier = was else return true
@@ -156,7 +157,8 @@ pub State is saved_state.Stored {
         )
     })
 
-    tx.guard_rule("only a conflict removes or changes a vote", votes_stand)
+    kept_votes_stand = tx.keeps_rule("only a conflict removes or changes a vote", votes_stand)
+    proved require kept_votes_stand
 
     own_votes = ballots.all_changes(before.ballots, (_, was, new) => {
       later = new else return true
@@ -169,7 +171,9 @@ pub State is saved_state.Stored {
         )
     })
 
-    tx.guard_rule("a reader casts only their own vote, on a pair that they hold", own_votes)
+    kept_own_votes =
+      tx.keeps_rule("a reader casts only their own vote, on a pair that they hold", own_votes)
+    proved require kept_own_votes
 
     full_panel = rounds.all_changes(
       before.rounds,
@@ -179,13 +183,37 @@ pub State is saved_state.Stored {
         new?.panel_size == (was?.panel_size else rounds.get(round)?.panel_size)
       })
 
-    tx.guard_rule("a match has the panel that its round began with", full_panel)
+    kept_full_panel = tx.keeps_rule("a match has the panel that its round began with", full_panel)
+    proved require kept_full_panel
 
     withdrawals_stay = applications.all_old_rows(before.applications, row => not row.is_withdrawn())
-    tx.guard_rule("a withdrawal is final", withdrawals_stay)
+    kept_withdrawals_stay = tx.keeps_rule("a withdrawal is final", withdrawals_stay)
+    proved require kept_withdrawals_stay
+
+    if not tx.skips_proof {
+      proved require if before.has_no_conflicted_judge() { after.has_no_conflicted_judge() }
+    }
   }
 }
 
 fn is_turn_of(ballot: Ballot, voter: Str, caller: Str) -> Bool {
   voter == caller and ballot.holders.has(voter)
 }
+
+// In any match of any round, nobody who has a vote or holds the pair has a conflict with either
+// side.
+pub spec fn State.has_no_conflicted_judge(self) -> Bool {
+  every key: BallotKey {
+    every reader: Text {
+      if @ballots.row(key) is some(ballot)
+          and (ballot.for_low.has(reader)
+            or ballot.for_high.has(reader)
+            or ballot.holders.has(reader)) {
+        @conflicts.row((key.0, key.1.low, reader)) is none
+          and @conflicts.row((key.0, key.1.high, reader)) is none
+      }
+    }
+  }
+}
+
+pub proof fn new_state_has_no_conflicted_judge() { claim State {}.has_no_conflicted_judge() }

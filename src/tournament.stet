@@ -2,7 +2,7 @@
 import error
 import ./ballot { Ballot, Side }
 import ./bracket { Field, Pair, Standing }
-import ./state { State }
+import ./state { BallotKey, State }
 
 fn field(state: State, round: Str) -> Field {
   var wins = Set<(Int, Int)>()
@@ -32,16 +32,41 @@ pub fn standing(state: State, round: Str) -> Standing {
   bracket.shortlist(field(state, round), rules.shortlist_length)
 }
 
+// Every match has the votes that it had, and nobody new holds one. Any new match is blank.
+spec fn has_same_votes(before: State, after: State) -> Bool {
+  every key: BallotKey {
+    match (before.ballots.row(key), after.ballots.row(key)) {
+      (some(was), some(ballot)) => identical(ballot.for_low, was.for_low)
+        and identical(ballot.for_high, was.for_high)
+        and ballot.panel_size == was.panel_size
+        and (ballot.holders.is_empty() or identical(ballot.holders, was.holders))
+      (none, some(ballot)) => ballot.for_low.is_empty()
+        and ballot.for_high.is_empty()
+        and ballot.holders.is_empty()
+        and before.rounds.row(key.0)?.panel_size == ballot.panel_size
+      (some(_), none) => false
+      (none, none) => true
+    }
+  }
+}
+
 // Opens the matches that the shortlist needs, and suspends any others. Call it after each change
 // that could alter the bracket.
 pub fn advance(edit state: State, round: Str, now: Moment) {
+  claim identical(state, State { ..old state, ballots: state.ballots })
+  claim has_same_votes(old state, state)
+
   panel_size = state.round(round).panel_size
   needed = Set.of(standing(state, round).needed)
   for key in state.ballots.all_with_key(it => it.open, round).keys() {
+    invariant has_same_votes(old state, state)
+
     if not needed.has(key.1) { _ = state.ballots.update(key, ballot => ballot.suspend()) }
   }
 
   for pair in needed {
+    invariant has_same_votes(old state, state)
+
     var ballot = state.ballots.get((round, pair)) else Ballot(panel_size)
     if ballot.is_open() { continue }
 
@@ -64,6 +89,9 @@ pub fn start(edit state: State, round: Str, now: Moment) {
 }
 
 pub fn withdraw(edit state: State, round: Str, number: Int, now: Moment) {
+  // No match gains or loses a vote, so each settled comparison stays as it was.
+  claim has_same_votes(old state, state)
+
   var application = state.application(round, number)
   if application.is_withdrawn() { return }
 
