@@ -81,6 +81,15 @@ test "whatever fails, an acknowledged vote is kept and a retry doesn't count twi
   })
 }
 
+// The access test can't try this route, since its rounds have started.
+test "a reader can't enter an application" {
+  with_server(() => {
+    round = new_round()
+    reader = new_reader(round, "Ann").client
+    expect reader.post("{round}/applications", `{"title":"Mine"}`).status() == 403
+  })
+}
+
 // A customer is a round's readers. The set-up passes through each of a round's states.
 fn set_up_customer(name: Str) -> Customer {
   round = new_round(length: 2, panel: 1)
@@ -95,7 +104,6 @@ fn set_up_customer(name: Str) -> Customer {
   reader.judge(1, 2)
   _ = admin().post("{round}/applications/4/withdraw", "")
   _ = reader.next()
-  _ = admin().post("{new_round()}/applications", json.object().put("title", name).finish())
   Customer {
     people: [reader.client],
     staff: [admin()],
