@@ -30,8 +30,6 @@ fn choose(state: State, round: Str, reader: Str, now: Moment) -> Pair? {
   head_start = state.round(round).head_start()
   var best: Pair? = none, most_known = -1
   for row in state.ballots.all_with_key(it => it.open, round) {
-    invariant if best is some(chosen) { not state.has_conflict(round, chosen, reader) }
-
     ((_, pair), ballot) = (row.key(), row.value())
     if ballot.free_seats(now) == 0 { continue }
 

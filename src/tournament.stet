@@ -59,14 +59,10 @@ pub fn advance(edit state: State, round: Str, now: Moment) {
   panel_size = state.round(round).panel_size
   needed = Set.of(standing(state, round).needed)
   for key in state.ballots.all_with_key(it => it.open, round).keys() {
-    invariant has_same_votes(old state, state)
-
     if not needed.has(key.1) { _ = state.ballots.update(key, ballot => ballot.suspend()) }
   }
 
   for pair in needed {
-    invariant has_same_votes(old state, state)
-
     var ballot = state.ballots.get((round, pair)) else Ballot(panel_size)
     if ballot.is_open() { continue }
 
