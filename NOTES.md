@@ -23,3 +23,19 @@
 6. The shortlist follows from the comparisons: no application is passed over for one that the readers
    found weaker, and none is listed twice or after it has withdrawn.
 7. A vote that was acknowledged is never lost, unless a conflict strikes it out.
+
+## Other rules that a user would notice
+- The bracket is seeded in the order that applications were entered, and takes no more of them once
+  the round has started. A withdrawn one still counts toward the round's 2,000.
+- If the readers' majorities go in a circle, the bracket's order decides.
+- A reader belongs to one round, and can be added at any time. Two readers of a round can't have the
+  same name, ignoring case.
+- A reader sees only the pair that they hold, and never a tally, a place or another reader.
+- A reader holds one pair at a time, and asking again returns it. They can't skip it. After 48 hours
+  another reader may take their seat, but until one does, they can still vote.
+- A pair is taken back if the shortlist stops needing it. Its votes count if it's needed again.
+- A reader knows an application once they've voted on it. They're handed a pair of which they know
+  both before one of which they know one, and then the first in the bracket.
+- During a match's head start, a seat is kept for each reader who knows one of the pair and could
+  still take it, even if they're busy with another pair.
+- Revoking a reader's token frees their pair, and leaves their votes as they are.

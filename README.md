@@ -1,4 +1,97 @@
 # Grant shortlist by comparison
 
 An HTTP service that builds a ranked grant shortlist by handing volunteer readers two applications at
-a time.
+a time. It plays a knockout tournament in which a majority of a panel settles each match. For each
+later place, it replays only the matches on the last winner's path.
+
+## Running it
+
+    stet build
+    export ADMIN_TOKEN=change-this-to-a-long-random-text
+    tmp/main
+
+It listens on 127.0.0.1:8080, or on `HOST` and `PORT`, and keeps its data in data/, or in `DATA`.
+`ADMIN_TOKEN` needs at least 16 bytes. In another shell, with the same token exported:
+
+```sh
+call() { curl -s -H "Authorization: Bearer $1" -X "$2" "127.0.0.1:8080$3" --json "${4:-}"; echo; }
+field() { python3 -c "import json, sys; print(json.load(sys.stdin)['$1'])"; }
+
+round=/rounds/$(call $ADMIN_TOKEN POST /rounds '{"title":"Spring","shortlist_length":1}' | field id)
+call $ADMIN_TOKEN POST $round/applications '{"title":"Choir","summary":"Sheet music"}'
+call $ADMIN_TOKEN POST $round/applications '{"title":"Garden","summary":"Six raised beds"}'
+ann=$(call $ADMIN_TOKEN POST $round/readers '{"name":"Ann"}' | field token)
+bo=$(call $ADMIN_TOKEN POST $round/readers '{"name":"Bo"}' | field token)
+call $ADMIN_TOKEN POST $round/start
+
+for reader in $ann $bo; do
+  call $reader POST /next
+  call $reader POST /votes '{"winner":2,"loser":1}'
+done
+
+call $ADMIN_TOKEN GET $round/shortlist
+```
+
+Two readers are a majority of the usual panel of three, so the last call prints this, on one line:
+
+    {"status":"finished","places":[{"place":1,"number":2,"title":"Garden"}],
+     "comparisons":[{"winner":2,"loser":1,"votes_for":2,"votes_against":0}],"withdrawn":[]}
+
+## Routes
+
+Callers send a bearer token. A refusal is `{"error": code, "message": text}`. A list that has a `next`
+goes on at `?from=NEXT`. `GET /healthz` is open to anyone.
+
+| The administrator | |
+|-|-|
+| `POST /rounds` | `title`, `shortlist_length`, and optionally `panel_size` (odd, 3 by default) and `head_start_minutes` (60) |
+| `GET /rounds`, `GET /rounds/R` | A round's `status` is `not_started`, `judging` or `finished` |
+| `PATCH /rounds/R` | A new `shortlist_length`, at any time |
+| `POST /rounds/R/applications` | `title`, and optionally `summary`. They're numbered from 1 |
+| `GET /rounds/R/applications`, `GET /rounds/R/applications/N` | The second also has the summary and the conflicts |
+| `POST /rounds/R/applications/N/withdraw` | Withdraws it for good |
+| `PUT /rounds/R/applications/N/conflicts/READER` | Enters a conflict for good, and strikes out that reader's votes on it |
+| `POST /rounds/R/readers`, `GET /rounds/R/readers` | `name`. The reply has their `id`, and their `token`, which is shown only once |
+| `POST`, `DELETE /rounds/R/readers/READER/token` | Replaces or revokes their token |
+| `POST /rounds/R/start` | Fixes the bracket, and starts handing out pairs |
+| `GET /rounds/R/shortlist` | The places decided so far, and every settled comparison |
+| `GET /rounds/R/matches` | Who voted how. `?status=` is `open`, `settled`, `not_needed` or `short_of_readers`, which means that the round needs another reader |
+
+| A reader | |
+|-|-|
+| `GET /me` | Their name, and their round's title |
+| `POST /next` | `status` is `compare`, with the `pair` and `held_until`, or else `wait`, `not_started` or `finished` |
+| `POST /votes` | `winner` and `loser`, by number. It gets 409 `already_voted` or `not_your_pair` unless they hold that pair |
+
+A round has at most 2,000 applications, 1,000 readers, a panel of 99 and a head start of a week. A
+title or a name has up to 200 characters, and a summary up to 20,000.
+
+## What's proved, and what's only tested
+
+Proved for every route, taking the store library's word for its tables:
+- No reader ever has a vote on, or holds, a pair with an application that they have a conflict with.
+- A reader has at most one vote on a pair, and can only cast it themselves, while they hold the pair.
+  Only a conflict removes it, and a conflict is never taken back.
+- A match has a winner exactly when one side has more than half of the round's panel, and the vote
+  that makes that majority closes it. No more readers hold a pair than the fewest votes that could
+  settle it.
+- Withdrawing an application changes no vote in any match, so every settled comparison stays.
+
+Proved of the bracket, for any settled comparisons and withdrawals:
+- If some ranking agrees with every settled comparison, the places are in that order, and nobody
+  who's still in the running and has no place ranks above someone who has.
+- Nobody is listed twice, or after withdrawing.
+- It asks for no match that's settled or has a withdrawn side, and for none once the shortlist is
+  full. It asks for one until then, unless everyone who's left has a place.
+
+Only tested:
+- Feeding the stored votes to the bracket, opening the matches that it asks for, and what the replies
+  say, including that a vote goes to the side that the request named. Random rounds are compared with
+  a slow model at each step (src/model.tests).
+- That the bracket asks for no more matches than a knockout needs, and that a withdrawal never
+  reorders the places that are decided.
+- Favoring readers who know one of the pair, holds that lapse, and who may call which route.
+- That an acknowledged vote survives crashes, disk faults and calls that overlap.
+- The largest rounds, on the built server (test/large_round.py and slow/largest_rounds.sh).
+
+The store checks at every change that a reader holds only one pair.
