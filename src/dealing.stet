@@ -13,6 +13,8 @@ pub fn next_pair(edit state: State, round: Str, reader: Str, now: Moment) -> Hol
   }
 
   pair = try choose(state, round, reader, now)
+
+  // allow(slow-guard): it only looks at the holders of one match, of whom there are at most 50
   _ = state.ballots.update((round, pair), ballot => ballot.hand_to(reader, now))
   Hold { pair, handed_at: now }
 }
