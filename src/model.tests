@@ -7,17 +7,25 @@ import ./scenes { Contest, admin, new_contest, with_server }
 
 with scenarios
 
-data Vote { reader: Int, winner: Int, loser: Int }
-data Hold { reader: Int, pair: (Int, Int), hours: Int = 0 }
+const hold_minutes = 48 * 60
 
+data Vote { reader: Int, winner: Int, loser: Int }
+data Hold { reader: Int, pair: (Int, Int), handed_at: Int }
+
+// Times are in minutes since the round started.
 type Model {
   size: Int,
+  readers: Int,
   panel: Int,
   length: Int,
+  head_start: Int,
+  now: Int = 0,
   votes: List<Vote> = [],
-  holds: List<Hold> = [],
-  conflicts: List<(Int, Int)> = [],  // a reader and an application
-  withdrawn: List<Int> = [],         // in the order that they went
+  holds: List<Hold> = [],                      // the oldest first
+  conflicts: List<(Int, Int)> = [],            // a reader and an application
+  known: List<(Int, Int)> = [],                // the same
+  withdrawn: List<Int> = [],                   // in the order that they went
+  needed_since: Map<(Int, Int), Int> = Map(),  // for each match that's needed now
 }
 
 fn Model.tally(self, winner: Int, loser: Int) -> Int {
@@ -67,35 +75,69 @@ fn Model.standing(self) -> (List<Int>, List<(Int, Int)>) {
   (places, [])
 }
 
-fn Model.may_have(self, reader: Int, pair: (Int, Int)) -> Bool {
+fn Model.votes_missing(self, pair: (Int, Int)) -> Int {
+  (@panel + 1) / 2 - max(@tally(pair.0, pair.1), @tally(pair.1, pair.0))
+}
+
+fn Model.free_seats(self, pair: (Int, Int)) -> Int {
+  @votes_missing(pair)
+    - @holds.count(hold => hold.pair == pair and @now < hold.handed_at + hold_minutes)
+}
+
+fn Model.held_by(self, reader: Int) -> (Int, Int)? {
+  @holds.first_where(hold => hold.reader == reader)?.pair
+}
+
+fn Model.may_judge(self, reader: Int, pair: (Int, Int)) -> Bool {
   (a, b) = pair
-  promised = @holds.count(hold => hold.pair == pair and hold.hours < 48)
-  2 * (max(@tally(a, b), @tally(b, a)) + promised) < @panel
-    and not @conflicts.has((reader, a))
+  not @conflicts.has((reader, a))
     and not @conflicts.has((reader, b))
     and not @votes.has(Vote { reader, winner: a, loser: b })
     and not @votes.has(Vote { reader, winner: b, loser: a })
 }
 
-// Every step takes at least the hour of the head start, so any reader may have any free seat.
+fn Model.how_many_known(self, reader: Int, pair: (Int, Int)) -> Int {
+  [pair.0, pair.1].count(number => @known.has((reader, number)))
+}
+
+fn Model.count_readers(self, is_counted: fn(Int) -> Bool) -> Int {
+  List.filled_by(@readers, reader => reader).count(is_counted)
+}
+
+fn Model.kept_seats(self, pair: (Int, Int)) -> Int {
+  if @now >= @needed_since[pair] + @head_start { return 0 }
+
+  @count_readers(reader => {
+    @how_many_known(reader, pair) > 0 and @may_judge(reader, pair) and @held_by(reader) != pair
+  })
+}
+
+// The one pair that a reader who holds none has to be handed.
+fn Model.pair_for(self, reader: Int) -> (Int, Int)? {
+  choices = @standing().1.filter(pair => {
+    kept_for_others = if @how_many_known(reader, pair) > 0 { 0 } else { @kept_seats(pair) }
+    @may_judge(reader, pair) and @free_seats(pair) > kept_for_others
+  })
+
+  for known in [2, 1, 0] {
+    if choices.first_where(pair => @how_many_known(reader, pair) == known) is some(pair) {
+      return pair
+    }
+  }
+
+  none
+}
+
 fn Model.ask(edit self, contest: Contest, reader: Int) {
-  handed = contest.readers[reader].next()
-  if @holds.first_where(hold => hold.reader == reader) is some(hold) {
-    expect handed == hold.pair
-    return
+  if @held_by(reader) is none and @pair_for(reader) is some(pair) {
+    if @holds.count(hold => hold.pair == pair) == @votes_missing(pair) {
+      _ = @holds.remove(@holds.find_where(hold => hold.pair == pair) else panic("someone holds it"))
+    }
+
+    @holds.push(Hold { reader, pair, handed_at: @now })
   }
 
-  choices = @standing().1.filter(pair => @may_have(reader, pair))
-  expect (handed is none) == choices.is_empty()
-  pair = handed else return
-  expect choices.has(pair)
-
-  lead = max(@tally(pair.0, pair.1), @tally(pair.1, pair.0))
-  if 2 * (lead + @holds.count(hold => hold.pair == pair)) > @panel {
-    _ = @holds.remove(@holds.find_where(hold => hold.pair == pair) else panic("someone holds it"))
-  }
-
-  @holds.push(Hold { reader, pair })
+  expect contest.readers[reader].next() == @held_by(reader)
 }
 
 fn Model.vote(edit self, contest: Contest, vote: Vote) {
@@ -105,6 +147,7 @@ fn Model.vote(edit self, contest: Contest, vote: Vote) {
   expect status == if held is none { 409 } else { 204 }
   _ = @holds.remove(held else return)
   @votes.push(vote)
+  for number in [vote.winner, vote.loser] { @known.push((vote.reader, number)) }
 }
 
 fn Model.add_conflict(edit self, contest: Contest, reader: Int, number: Int) {
@@ -114,9 +157,19 @@ fn Model.add_conflict(edit self, contest: Contest, reader: Int, number: Int) {
   @holds.retain(hold => hold.reader != reader or not [hold.pair.0, hold.pair.1].has(number))
 }
 
-fn Model.pass_time(edit self, hours: Int) {
-  move_clock(1h * hours)
-  for edit hold in @holds { hold.hours += hours }
+// Most steps are short, so that they fall within a head start. Some reach the minute before the
+// oldest hold lapses.
+fn Model.pass_time(edit self, edit rng: random.Rng) {
+  minutes = match rng.below(40) {
+    0 | 1 => hold_minutes
+    2 | 3 => max((@holds.first()?.handed_at else 0) + hold_minutes - 1 - @now, 1)
+    4..=7 => 60
+    8..=11 => 5
+    else => 1
+  }
+
+  move_clock(1m * minutes)
+  @now += minutes
 }
 
 data Comparison is json.Json { winner: Int, loser: Int, votes_for: Int, votes_against: Int }
@@ -126,6 +179,7 @@ data Shortlist is json.Json { status: Text, places: List<Place>, comparisons: Li
 fn Model.compare(edit self, contest: Contest) {
   (places, needed) = @standing()
   @holds.retain(hold => needed.has(hold.pair))
+  @needed_since = Map.of(needed, pair => (pair, @needed_since.get(pair) else @now))
 
   var settled = List<Comparison>()
   for winner in 1..=@size {
@@ -143,15 +197,27 @@ fn Model.compare(edit self, contest: Contest) {
   expect shortlist.comparisons.sorted_by(one => (one.winner, one.loser)) == settled
 }
 
-fn play_round(seed: Int) {
+// A small round gets to its end, in a wide one readers have a choice of pairs, and in a slow one
+// they sit on their pairs until others want them. `prompt` is the percentage of turns that end in a
+// vote.
+table Kind | fewest: Int | most: Int | prompt: Int {
+  small    | 2           | 8         | 80
+  wide     | 8           | 16        | 90
+  slow     | 2           | 4         | 15
+}
+
+fn play_round(kind: Kind, seed: Int) {
   var rng = random.new(seed)
-  (size, panel, readers) = (rng.below(7) + 2, 2 * rng.below(3) + 1, 6)
-  var model = Model { size, panel, length: rng.below(size + 1) + 1 }
-  contest = new_contest(applications: size, readers: readers, length: model.length, panel: panel)
+  size = kind.fewest + rng.below(kind.most - kind.fewest + 1)
+  (panel, readers) = (2 * rng.below(3) + 1, 6)
+  (length, head_start) = (rng.below(size + 1) + 1, [0, 10, 60, 72 * 60][rng.below(4)])
+  var model = Model { size, readers, panel, length, head_start }
+  contest = new_contest(size, readers, length, panel, head_start)
   contest.start()
+  model.compare(contest)
 
   for _ in 0..120 {
-    model.pass_time(if rng.below(20) == 0 { 48 } else { 1 })
+    model.pass_time(edit rng)
     (reader, number) = (rng.below(readers), rng.below(size) + 1)
     match rng.below(60) {
       0 | 1 => {
@@ -164,10 +230,9 @@ fn play_round(seed: Int) {
         expect admin().patch(contest.path, "\{\"shortlist_length\":{number}}").status() == 200
       }
       7..=10 => model.vote(contest, Vote { reader, winner: number, loser: number % size + 1 })
-      11..=20 => model.ask(contest, reader)
       else => {
         model.ask(contest, reader)
-        if model.holds.first_where(hold => hold.reader == reader)?.pair is some((a, b)) {
+        if rng.below(100) < kind.prompt and model.held_by(reader) is some((a, b)) {
           (winner, loser) = if rng.below(2) == 0 { (a, b) } else { (b, a) }
           model.vote(contest, Vote { reader, winner, loser })
         }
@@ -180,6 +245,6 @@ fn play_round(seed: Int) {
 
 test "the server agrees with the model at every step of a random round" {
   set_time_limit(120s)
-  seed = each(0..40)
-  with_server(() => play_round(seed))
+  (kind, seed) = (each(Kind.all), each(0..40))
+  with_server(() => play_round(kind, seed))
 }

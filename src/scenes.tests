@@ -13,10 +13,11 @@ pub fn admin() -> TestClient {
   as_user("admin").with_header("authorization", "Bearer {admin_token}")
 }
 
-// Returns the new round's path.
-pub fn new_round(length: Int = 2, panel: Int = 3) -> Text {
-  body =
+// Returns the new round's path. Without a `head_start`, in minutes, it gets the server's default.
+pub fn new_round(length: Int = 2, panel: Int = 3, head_start: Int? = none) -> Text {
+  var body =
     json.object().put("title", "Spring").put("shortlist_length", length).put("panel_size", panel)
+  if head_start is some(minutes) { body = body.put("head_start_minutes", minutes) }
   "/rounds/{admin().post("/rounds", body.finish()).text_at("id")}"
 }
 
@@ -54,8 +55,14 @@ pub fn Volunteer.judge(self, winner: Int, loser: Int) {
 // A round with its applications and readers.
 pub data Contest { path: Text, readers: List<Volunteer> }
 
-pub fn new_contest(applications: Size, readers: Size, length: Int = 2, panel: Int = 3) -> Contest {
-  path = new_round(length, panel)
+pub fn new_contest(
+  applications: Size,
+  readers: Size,
+  length: Int = 2,
+  panel: Int = 3,
+  head_start: Int? = none,
+) -> Contest {
+  path = new_round(length, panel, head_start)
   for number in 1..=applications {
     body = json.object().put("title", "Project {number}").put("summary", "Plan {number}")
     expect admin().post("{path}/applications", body.finish()).status() == 201
