@@ -32,8 +32,10 @@
   same name, ignoring case.
 - A reader sees only the pair that they hold, and never a tally, a place or another reader.
 - A reader holds one pair at a time, and asking again returns it. They can't skip it. After 48 hours
-  another reader may take their seat, but until one does, they can still vote.
-- A pair is taken back if the shortlist stops needing it. Its votes count if it's needed again.
+  another reader may take their seat, but until one does, they can still vote. The reader who has
+  held it longest is the first to lose it.
+- A pair is taken back if the shortlist stops needing it. If it's needed again, its votes count and
+  it gets a new head start.
 - A reader knows an application once they've voted on it. They're handed a pair of which they know
   both before one of which they know one, and then the first in the bracket.
 - During a match's head start, a seat is kept for each reader who knows one of the pair and could

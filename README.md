@@ -90,7 +90,10 @@ Only tested:
   a slow model at each step (src/model.tests).
 - That the bracket asks for no more matches than a knockout needs, and that a withdrawal never
   reorders the places that are decided.
-- Favoring readers who know one of the pair, holds that lapse, and who may call which route.
+- Favoring readers who know one of the pair, the seats that are kept for them, holds that lapse,
+  revoked readers and `short_of_readers`. The model says exactly which pair each reader is handed,
+  and what the list of matches shows.
+- Who may call which route.
 - That an acknowledged vote survives crashes, disk faults and calls that overlap.
 - The largest rounds, on the built server (test/large_round.py and slow/largest_rounds.sh).
 

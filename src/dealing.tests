@@ -26,6 +26,21 @@ test "a reader is handed the pair that they know the most of" {
   })
 }
 
+test "a pair of which they know both comes before an earlier one of which they know one" {
+  with_server(() => {
+    contest = new_contest(applications: 8, readers: 2, panel: 1)
+    [ann, bo] = contest.readers else panic("two readers")
+    contest.start()
+    ann.judge(1, 2)
+    expect bo.next() == (3, 4)
+    ann.judge(5, 6)
+    ann.judge(7, 8)
+    expect bo.vote(3, 4).status() == 204
+
+    expect ann.next() == (5, 7)
+  })
+}
+
 test "a new match is kept for an hour for the readers who know one of the pair" {
   with_server(() => {
     [ann, _, cy, _] = after_first_match(voters: 2, panel: 3).readers else panic("four readers")

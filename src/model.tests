@@ -3,7 +3,7 @@
 import json
 import random
 import server/scenarios { move_clock }
-import ./scenes { Contest, admin, new_contest, with_server }
+import ./scenes { Contest, admin, new_contest, new_reader, with_server, with_token }
 
 with scenarios
 
@@ -21,10 +21,12 @@ type Model {
   head_start: Int,
   now: Int = 0,
   votes: List<Vote> = [],
-  holds: List<Hold> = [],                      // the oldest first
-  conflicts: List<(Int, Int)> = [],            // a reader and an application
-  known: List<(Int, Int)> = [],                // the same
+  holds: List<Hold> = [],            // the oldest first
+  conflicts: List<(Int, Int)> = [],  // a reader and an application
+  known: List<(Int, Int)> = [],      // the same
+  revoked: List<Int> = [],
   withdrawn: List<Int> = [],                   // in the order that they went
+  opened: Set<(Int, Int)> = Set(),             // every match that has ever been needed
   needed_since: Map<(Int, Int), Int> = Map(),  // for each match that's needed now
 }
 
@@ -90,7 +92,8 @@ fn Model.held_by(self, reader: Int) -> (Int, Int)? {
 
 fn Model.may_judge(self, reader: Int, pair: (Int, Int)) -> Bool {
   (a, b) = pair
-  not @conflicts.has((reader, a))
+  not @revoked.has(reader)
+    and not @conflicts.has((reader, a))
     and not @conflicts.has((reader, b))
     and not @votes.has(Vote { reader, winner: a, loser: b })
     and not @votes.has(Vote { reader, winner: b, loser: a })
@@ -137,14 +140,21 @@ fn Model.ask(edit self, contest: Contest, reader: Int) {
     @holds.push(Hold { reader, pair, handed_at: @now })
   }
 
-  expect contest.readers[reader].next() == @held_by(reader)
+  reply = contest.readers[reader].client.post("/next", "")
+  if @revoked.has(reader) {
+    expect reply.status() == 401
+  } else if @held_by(reader) is some(pair) {
+    expect (reply.int_at("pair.0.number"), reply.int_at("pair.1.number")) == pair
+  } else {
+    expect reply.text_at("status") == if @standing().1.is_empty() { "finished" } else { "wait" }
+  }
 }
 
 fn Model.vote(edit self, contest: Contest, vote: Vote) {
   pair = (min(vote.winner, vote.loser), max(vote.winner, vote.loser))
   held = @holds.find_where(hold => hold.reader == vote.reader and hold.pair == pair)
   status = contest.readers[vote.reader].vote(vote.winner, vote.loser).status()
-  expect status == if held is none { 409 } else { 204 }
+  expect status == if @revoked.has(vote.reader) { 401 } else if held is none { 409 } else { 204 }
   _ = @holds.remove(held else return)
   @votes.push(vote)
   for number in [vote.winner, vote.loser] { @known.push((vote.reader, number)) }
@@ -155,6 +165,23 @@ fn Model.add_conflict(edit self, contest: Contest, reader: Int, number: Int) {
   @conflicts.push((reader, number))
   @votes.retain(vote => vote.reader != reader or not [vote.winner, vote.loser].has(number))
   @holds.retain(hold => hold.reader != reader or not [hold.pair.0, hold.pair.1].has(number))
+}
+
+fn Model.revoke(edit self, contest: Contest, reader: Int) {
+  expect admin().delete("{contest.path}/readers/{contest.readers[reader].id}/token").status() == 204
+  @revoked.push(reader)
+  @holds.retain(hold => hold.reader != reader)
+}
+
+fn Model.replace_token(edit self, edit contest: Contest, reader: Int) {
+  reply = admin().post("{contest.path}/readers/{contest.readers[reader].id}/token", "")
+  contest.readers[reader].client = with_token("Reader {reader}", reply)
+  @revoked.retain(other => other != reader)
+}
+
+fn Model.add_reader(edit self, edit contest: Contest) {
+  contest.readers.push(new_reader(contest.path, "Reader {@readers}"))
+  @readers += 1
 }
 
 // Most steps are short, so that they fall within a head start. Some reach the minute before the
@@ -176,11 +203,8 @@ data Comparison is json.Json { winner: Int, loser: Int, votes_for: Int, votes_ag
 data Place is json.Json { number: Int }
 data Shortlist is json.Json { status: Text, places: List<Place>, comparisons: List<Comparison> }
 
-fn Model.compare(edit self, contest: Contest) {
+fn Model.compare_shortlist(self, contest: Contest) {
   (places, needed) = @standing()
-  @holds.retain(hold => needed.has(hold.pair))
-  @needed_since = Map.of(needed, pair => (pair, @needed_since.get(pair) else @now))
-
   var settled = List<Comparison>()
   for winner in 1..=@size {
     for loser in 1..=@size {
@@ -195,6 +219,48 @@ fn Model.compare(edit self, contest: Contest) {
   expect shortlist.places.map(place => place.number) == places
   expect shortlist.status == if needed.is_empty() { "finished" } else { "judging" }
   expect shortlist.comparisons.sorted_by(one => (one.winner, one.loser)) == settled
+}
+
+data Entrant is json.Json { number: Int, voters: Set<Text> }
+data Match is json.Json { status: Text, pair: List<Entrant>, holders: Set<Text> }
+data Matches is json.Json { matches: List<Match> }
+
+fn Model.status_of(self, pair: (Int, Int)) -> Text {
+  if @beat(pair.0, pair.1) or @beat(pair.1, pair.0) { return "settled" }
+  if not @needed_since.has(pair) { return "not_needed" }
+
+  could_vote = @count_readers(reader => @may_judge(reader, pair))
+  if could_vote < @votes_missing(pair) { "short_of_readers" } else { "open" }
+}
+
+fn Model.entrant(self, contest: Contest, number: Int, opponent: Int) -> Entrant {
+  backing = @votes.filter(vote => vote.winner == number and vote.loser == opponent)
+  Entrant { number, voters: Set.of(backing.map(vote => contest.readers[vote.reader].id)) }
+}
+
+fn Model.compare_matches(self, contest: Contest) {
+  matches = @opened.keys().sorted().map(pair => {
+    holds = @holds.filter(hold => hold.pair == pair)
+    Match {
+      status: @status_of(pair),
+      pair: [@entrant(contest, pair.0, pair.1), @entrant(contest, pair.1, pair.0)],
+      holders: Set.of(holds.map(hold => contest.readers[hold.reader].id)),
+    }
+  })
+
+  expect json.decode<Matches>(admin().get("{contest.path}/matches").body).matches == matches
+}
+
+// Takes back the pairs that are no longer needed, and then compares all that the administrator
+// sees.
+fn Model.end_step(edit self, contest: Contest) {
+  needed = @standing().1
+  @holds.retain(hold => needed.has(hold.pair))
+  @needed_since = Map.of(needed, pair => (pair, @needed_since.get(pair) else @now))
+  @opened.extend(needed)
+
+  @compare_shortlist(contest)
+  @compare_matches(contest)
 }
 
 // A small round gets to its end, in a wide one readers have a choice of pairs, and in a slow one
@@ -212,13 +278,13 @@ fn play_round(kind: Kind, seed: Int) {
   (panel, readers) = (2 * rng.below(3) + 1, 6)
   (length, head_start) = (rng.below(size + 1) + 1, [0, 10, 60, 72 * 60][rng.below(4)])
   var model = Model { size, readers, panel, length, head_start }
-  contest = new_contest(size, readers, length, panel, head_start)
+  var contest = new_contest(size, readers, length, panel, head_start)
   contest.start()
-  model.compare(contest)
+  model.end_step(contest)
 
-  for _ in 0..120 {
+  for _ in 0..140 {
     model.pass_time(edit rng)
-    (reader, number) = (rng.below(readers), rng.below(size) + 1)
+    (reader, number) = (rng.below(model.readers), rng.below(size) + 1)
     match rng.below(60) {
       0 | 1 => {
         contest.withdraw(number)
@@ -230,6 +296,9 @@ fn play_round(kind: Kind, seed: Int) {
         expect admin().patch(contest.path, "\{\"shortlist_length\":{number}}").status() == 200
       }
       7..=10 => model.vote(contest, Vote { reader, winner: number, loser: number % size + 1 })
+      11 | 12 => model.revoke(contest, reader)
+      13..=15 => model.replace_token(edit contest, reader)
+      16 => model.add_reader(edit contest)
       else => {
         model.ask(contest, reader)
         if rng.below(100) < kind.prompt and model.held_by(reader) is some((a, b)) {
@@ -239,7 +308,7 @@ fn play_round(kind: Kind, seed: Int) {
       }
     }
 
-    model.compare(contest)
+    model.end_step(contest)
   }
 }
 
