@@ -13,6 +13,9 @@
 - **How strongly are readers who know one of the pair favored?** They get a head start on each new
   match, of an hour unless the round says otherwise. After that anyone may have it, so that an
   absent volunteer can't stall the round.
+- **How much may a reader work out?** They're never shown a tally or a place. But only needed
+  comparisons are asked for, so being offered a seat can tell them that others disagreed, and what
+  they're handed after their vote can tell them who won.
 
 ## Rules that must always hold
 1. Nobody judges an application that they have a conflict with.
@@ -23,6 +26,7 @@
 6. The shortlist follows from the comparisons: no application is passed over for one that the readers
    found weaker, and none is listed twice or after it has withdrawn.
 7. A vote that was acknowledged is never lost, unless a conflict strikes it out.
+8. Nothing that a reader is sent shows which side is ahead in an open match.
 
 ## Other rules that a user would notice
 - The bracket is seeded in the order that applications were entered, and takes no more of them once

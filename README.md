@@ -94,6 +94,7 @@ Only tested:
   revoked readers and `short_of_readers`. The model says exactly which pair each reader is handed,
   and what the list of matches shows.
 - Who may call which route.
+- That no reader can tell which side is ahead in an open match (src/privacy.tests).
 - That an acknowledged vote survives crashes, disk faults and calls that overlap.
 - The largest rounds, on the built server (test/large_round.py and slow/largest_rounds.sh).
 

@@ -1,0 +1,57 @@
+// Each test plays one scene twice, with other readers' votes changed, and compares every byte that
+// a reader is sent.
+import server/scenarios
+import server/two_worlds
+import ./scenes { admin, new_contest, new_reader, new_round, with_server }
+
+with scenarios
+
+test "no reader can tell which side is ahead in an open match" {
+  set_time_limit(120s)
+  panel = each(3, 5)
+  two_worlds.run(with_server, worlds => {
+    contest = new_contest(applications: 2, readers: 4, panel: panel)
+    [ann, bo, cy, di] = contest.readers else panic("four readers")
+    outsider = new_reader(new_round(), "Ed")
+    contest.start()
+    expect ann.next() == (1, 2) and bo.next() == (1, 2)
+
+    _ = worlds.secretly_either(
+      owner: admin(),
+      outsiders: [bo.client, cy.client, di.client, outsider.client],
+      () => ann.vote(1, 2),
+      () => ann.vote(2, 1),
+    )
+
+    // With a panel of five there's a seat for Cy. There's none for Di.
+    for reader in [bo, cy, di] { _ = reader.next() }
+    expect di.vote(1, 2).status() == 409 and di.vote(2, 1).status() == 409
+  })
+}
+
+test "a reader who holds a pair can't tell whether the others agree, or that their vote settles it" {
+  set_time_limit(120s)
+
+  // What comes after their vote has to depend on whether the match has closed.
+  two_worlds.run(
+    with_server,
+    worlds => {
+      contest = new_contest(applications: 2, readers: 3, panel: 5)
+      [ann, bo, cy] = contest.readers else panic("three readers")
+      contest.start()
+      ann.judge(1, 2)
+      expect bo.next() == (1, 2) and cy.next() == (1, 2)
+
+      _ = worlds.secretly_either(
+        owner: admin(),
+        outsiders: [cy.client],
+        () => bo.vote(1, 2),
+        () => bo.vote(2, 1),
+      )
+
+      cy.judge(1, 2)
+      expect cy.vote(2, 1).status() == 409
+    },
+    except: ["POST /next"],
+  )
+}
