@@ -83,6 +83,8 @@ Proved of the bracket, for any settled comparisons and withdrawals:
 - Nobody is listed twice, or after withdrawing.
 - It asks for no match that's settled or has a withdrawn side, and for none once the shortlist is
   full. It asks for one until then, unless everyone who's left has a place.
+- It only asks for a match between the leaders of two halves of the bracket. Each has beaten,
+  directly or through others, everyone in its half who's still waiting for a place.
 
 Only tested:
 - Feeding the stored votes to the bracket, opening the matches that it asks for, and what the replies

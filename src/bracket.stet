@@ -4,6 +4,7 @@
 // Each half of a bracket sends up its applications one at a time, best first, and the two halves'
 // best meet in a match. Once a winner has gone up, the next one from its half takes its seat. So a
 // later place replays only the matches on the last winner's path.
+part proofs/bracket
 
 pub data Field {
   size: Size,                // The applications are numbered from 1 to this.
@@ -91,6 +92,41 @@ spec fn Field.is_on_merit(self, ranked: [Int], from: Int, to: Int) -> Bool {
   }
 }
 
+// `number` is still after a place, and a chain of settled wins leads from it to everyone else in
+// `from..to` who is.
+spec fn Field.leads(self, number: Int, placed: [Int], from: Int, to: Int) -> Bool {
+  from <= number < to
+    and not @withdrawn.has(number)
+    and not placed.has(number)
+    and every scores: List<Int> {
+      if @agrees_with(scores) {
+        every other in from..to {
+          @withdrawn.has(other)
+            or placed.has(other)
+            or score(scores, number) >= score(scores, other)
+        }
+      }
+    }
+}
+
+// The pair lead the two halves of `from..to`, or of a part of the bracket inside it. So a knockout
+// among those who have no place can't do without their match.
+spec fn Field.is_due(self, pair: Pair, placed: [Int], from: Int, to: Int) -> Bool {
+  decreases to - from
+
+  if to - from < 2 { return false }
+
+  middle = from + (to - from) / 2
+  if pair.high < middle { return @is_due(pair, placed, from, middle) }
+  if pair.low >= middle { return @is_due(pair, placed, middle, to) }
+
+  @leads(pair.low, placed, from, middle) and @leads(pair.high, placed, middle, to)
+}
+
+spec fn Field.are_due(self, standing: Standing, from: Int, to: Int) -> Bool {
+  every pair in standing.needed { @is_due(pair, standing.ranked, from, to) }
+}
+
 // The first `length` places. It's finished when it needs no match.
 pub fn shortlist(field: Field, length: Size) -> Standing {
   claim result.ranked.size <= length and has_each_once(result.ranked, 1, field.size + 1)
@@ -101,6 +137,9 @@ pub fn shortlist(field: Field, length: Size) -> Standing {
   claim field.are_playable(result.needed)
   claim if result.ranked.size == length { result.needed.is_empty() }
 
+  // Each match that it asks for is between the leaders of two halves of the bracket.
+  claim field.are_due(result, 1, field.size + 1)
+
   // It doesn't stop early.
   claim if result.needed.is_empty() {
     result.ranked.size == length or field.is_all_ranked(result.ranked, 1, field.size + 1)
@@ -110,6 +149,7 @@ pub fn shortlist(field: Field, length: Size) -> Standing {
   places = whole.ranked.filter(number => not field.withdrawn.has(number))
   if places.size >= length { return Standing { ranked: places[..length], needed: [] } }
 
+  proof stay_due(field, whole, places, 1, field.size + 1)
   Standing { ranked: places, needed: whole.needed }
 }
 
@@ -121,6 +161,7 @@ fn play(field: Field, from: Int, to: Int) -> Standing {
   claim terminates
   claim field.is_standing_of(result, from, to)
   claim field.is_on_merit(result.ranked, from, to)
+  claim field.are_due(result, from, to)
 
   if to == from { return Standing { ranked: [], needed: [] } }
   if to - from == 1 { return Standing { ranked: [from], needed: [] } }
@@ -145,8 +186,11 @@ fn merge(
     and field.is_standing_of(right, middle, to)
   proved require field.is_on_merit(left.ranked, from, middle)
     and field.is_on_merit(right.ranked, middle, to)
+  proved require to - from >= 2 and middle == from + (to - from) / 2
+  proved require field.are_due(left, from, middle) and field.are_due(right, middle, to)
   claim field.is_standing_of(result, from, to)
   claim field.is_on_merit(result.ranked, from, to)
+  claim field.are_due(result, from, to)
 
   var ranked = List<Int>(), at_left = 0, at_right = 0
   while at_left < left.ranked.size and at_right < right.ranked.size {
@@ -162,6 +206,7 @@ fn merge(
 
     invariant every i in at_left..left.ranked.size { not ranked.has(left.ranked[i]) }
     invariant every i in at_right..right.ranked.size { not ranked.has(right.ranked[i]) }
+    invariant every placed in ranked { left.ranked.has(placed) or right.ranked.has(placed) }
     invariant field.is_on_merit(ranked, from, to)
     invariant every scores: List<Int> {
       if field.agrees_with(scores) {
@@ -188,19 +233,30 @@ fn merge(
     } else if field.forfeits(high, low) {
       at_right += 1
     } else {
+      prove field.leads(low, ranked, from, middle) and field.leads(high, ranked, middle, to)
       return Standing { ranked, needed: [Pair { low, high }] }
     }
   }
 
   // A half that has run out either waits for a match of its own, or has nobody left.
   var needed = List<Pair>()
-  if at_left == left.ranked.size { needed.extend(left.needed) }
-  if at_right == right.ranked.size { needed.extend(right.needed) }
+  if at_left == left.ranked.size {
+    proof stay_due(field, left, ranked, from, middle)
+    needed.extend(left.needed)
+  }
+
+  if at_right == right.ranked.size {
+    proof stay_due(field, right, ranked, middle, to)
+    needed.extend(right.needed)
+  }
+
   if not needed.is_empty() { return Standing { ranked, needed } }
 
   if at_left == left.ranked.size {
+    proof stay_due(field, right, ranked + right.ranked[at_right..], middle, to)
     Standing { ranked: ranked + right.ranked[at_right..], needed: right.needed }
   } else {
+    proof stay_due(field, left, ranked + left.ranked[at_left..], from, middle)
     Standing { ranked: ranked + left.ranked[at_left..], needed: left.needed }
   }
 }
