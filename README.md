@@ -85,13 +85,14 @@ Proved of the bracket, for any settled comparisons and withdrawals:
   full. It asks for one until then, unless everyone who's left has a place.
 - It only asks for a match between the leaders of two halves of the bracket. Each has beaten,
   directly or through others, everyone in its half who's still waiting for a place.
+- A withdrawal leaves everyone else's places in their order. If the shortlist was finished and the
+  application wasn't on it, the shortlist stays as it was and no match is asked for.
 
 Only tested:
 - Feeding the stored votes to the bracket, opening the matches that it asks for, and what the replies
   say, including that a vote goes to the side that the request named. Random rounds are compared with
   a slow model at each step (src/model.tests).
-- That the bracket asks for no more matches than a knockout needs, and that a withdrawal never
-  reorders the places that are decided.
+- That a whole round takes no more matches than a knockout needs.
 - Favoring readers who know one of the pair, the seats that are kept for them, holds that lapse,
   revoked readers and `short_of_readers`. The model says exactly which pair each reader is handed,
   and what the list of matches shows.

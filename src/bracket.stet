@@ -4,7 +4,7 @@
 // Each half of a bracket sends up its applications one at a time, best first, and the two halves'
 // best meet in a match. Once a winner has gone up, the next one from its half takes its seat. So a
 // later place replays only the matches on the last winner's path.
-part proofs/bracket
+part knockout, proofs/bracket
 
 pub data Field {
   size: Size,                // The applications are numbered from 1 to this.
@@ -129,6 +129,7 @@ spec fn Field.are_due(self, standing: Standing, from: Int, to: Int) -> Bool {
 
 // The first `length` places. It's finished when it needs no match.
 pub fn shortlist(field: Field, length: Size) -> Standing {
+  claim result.ranked == field.places(length) and result.needed == field.needs(length)
   claim result.ranked.size <= length and has_each_once(result.ranked, 1, field.size + 1)
   claim every number in result.ranked { not field.withdrawn.has(number) }
   claim field.is_on_merit(result.ranked, 1, field.size + 1)
@@ -159,6 +160,7 @@ fn play(field: Field, from: Int, to: Int) -> Standing {
   require 1 <= from <= to <= field.size + 1
   decreases to - from
   claim terminates
+  claim result.order() == field.order(from, to)
   claim field.is_standing_of(result, from, to)
   claim field.is_on_merit(result.ranked, from, to)
   claim field.are_due(result, from, to)
@@ -188,6 +190,7 @@ fn merge(
     and field.is_on_merit(right.ranked, middle, to)
   proved require to - from >= 2 and middle == from + (to - from) / 2
   proved require field.are_due(left, from, middle) and field.are_due(right, middle, to)
+  claim result.order() == field.merged(left.order(), right.order(), 0, 0)
   claim field.is_standing_of(result, from, to)
   claim field.is_on_merit(result.ranked, from, to)
   claim field.are_due(result, from, to)
@@ -195,6 +198,8 @@ fn merge(
   var ranked = List<Int>(), at_left = 0, at_right = 0
   while at_left < left.ranked.size and at_right < right.ranked.size {
     invariant 0 <= at_left <= left.ranked.size and 0 <= at_right <= right.ranked.size
+    invariant field.merged(left.order(), right.order(), 0, 0)
+      == led_by(ranked, field.merged(left.order(), right.order(), at_left, at_right))
     invariant has_each_once(ranked, from, to)
     invariant every i in 0..at_left {
       field.withdrawn.has(left.ranked[i]) or ranked.has(left.ranked[i])

@@ -30,3 +30,152 @@ proof fn stay_due(field: Field, part: Standing, placed: [Int], from: Int, to: In
     stays_due(field, pair, part.ranked, placed, from, to)
   }
 }
+
+// Each meeting that `earlier` decides is decided the same way.
+spec fn Field.builds_on(self, earlier: Field) -> Bool {
+  @size == earlier.size and every low: Int {
+    every high: Int {
+      earlier.meeting(low, high) is :undecided or @meeting(low, high) == earlier.meeting(low, high)
+    }
+  }
+}
+
+// It starts as `earlier` does, and if that was complete, it's no different.
+spec fn Order.goes_on_from(self, earlier: Order) -> Bool {
+  earlier.ranked.is_prefix_of(@ranked) and (not earlier.needed.is_empty() or self == earlier)
+}
+
+spec fn Order.is_within(self, from: Int, to: Int) -> Bool {
+  every number in @ranked { from <= number < to }
+}
+
+proof fn merged_is_within(
+  field: Field,
+  left: Order,
+  right: Order,
+  at_left: Int,
+  at_right: Int,
+  from: Int,
+  to: Int,
+) {
+  require left.is_within(from, to) and right.is_within(from, to)
+  decreases max(left.ranked.size - at_left, 0) + max(right.ranked.size - at_right, 0)
+  claim field.merged(left, right, at_left, at_right).is_within(from, to)
+
+  if 0 <= at_left < left.ranked.size and 0 <= at_right < right.ranked.size {
+    merged_is_within(field, left, right, at_left + 1, at_right, from, to)
+    merged_is_within(field, left, right, at_left, at_right + 1, from, to)
+  }
+}
+
+proof fn order_is_within(field: Field, from: Int, to: Int) {
+  decreases to - from
+  claim field.order(from, to).is_within(from, to)
+
+  if to - from >= 2 {
+    middle = from + (to - from) / 2
+    order_is_within(field, from, middle)
+    order_is_within(field, middle, to)
+    merged_is_within(field, field.order(from, middle), field.order(middle, to), 0, 0, from, to)
+  }
+}
+
+proof fn merged_grows(
+  before: Field,
+  after: Field,
+  left: Order,
+  right: Order,
+  new_left: Order,
+  new_right: Order,
+  at_left: Int,
+  at_right: Int,
+  middle: Int,
+) {
+  require after.builds_on(before) and new_left.goes_on_from(left) and new_right.goes_on_from(right)
+  require left.is_within(1, middle) and right.is_within(middle, before.size + 1)
+  require 0 <= at_left <= left.ranked.size and 0 <= at_right <= right.ranked.size
+  decreases left.ranked.size - at_left + right.ranked.size - at_right
+  claim after.merged(new_left, new_right, at_left, at_right)
+    .goes_on_from(before.merged(left, right, at_left, at_right))
+
+  if at_left < left.ranked.size and at_right < right.ranked.size {
+    merged_grows(before, after, left, right, new_left, new_right, at_left + 1, at_right, middle)
+    merged_grows(before, after, left, right, new_left, new_right, at_left, at_right + 1, middle)
+  }
+}
+
+proof fn order_grows(before: Field, after: Field, from: Int, to: Int) {
+  require after.builds_on(before) and 1 <= from and to <= before.size + 1
+  decreases to - from
+  claim after.order(from, to).goes_on_from(before.order(from, to))
+
+  if to - from >= 2 {
+    middle = from + (to - from) / 2
+    order_grows(before, after, from, middle)
+    order_grows(before, after, middle, to)
+    order_is_within(before, from, middle)
+    order_is_within(before, middle, to)
+    merged_grows(
+      before,
+      after,
+      before.order(from, middle),
+      before.order(middle, to),
+      after.order(from, middle),
+      after.order(middle, to),
+      0,
+      0,
+      middle,
+    )
+  }
+}
+
+proof fn same_merged(
+  one: Field,
+  other: Field,
+  left: Order,
+  right: Order,
+  at_left: Int,
+  at_right: Int,
+) {
+  require one.has_facts_of(other)
+  decreases max(left.ranked.size - at_left, 0) + max(right.ranked.size - at_right, 0)
+  claim one.merged(left, right, at_left, at_right) == other.merged(left, right, at_left, at_right)
+
+  if 0 <= at_left < left.ranked.size and 0 <= at_right < right.ranked.size {
+    same_merged(one, other, left, right, at_left + 1, at_right)
+    same_merged(one, other, left, right, at_left, at_right + 1)
+  }
+}
+
+proof fn same_order(one: Field, other: Field, from: Int, to: Int) {
+  require one.has_facts_of(other)
+  decreases to - from
+  claim one.order(from, to) == other.order(from, to)
+
+  if to - from >= 2 {
+    middle = from + (to - from) / 2
+    same_order(one, other, from, middle)
+    same_order(one, other, middle, to)
+    same_merged(one, other, one.order(from, middle), one.order(middle, to), 0, 0)
+  }
+}
+
+proof fn same_running(one: Field, other: Field, numbers: [Int]) {
+  require one.has_facts_of(other)
+  claim one.running(numbers) == other.running(numbers)
+
+  if numbers.size > 0 {
+    same_running(one, other, numbers[..numbers.size - 1])
+    prove numbers == numbers[..numbers.size - 1] + [numbers[numbers.size - 1]]
+  }
+}
+
+proof fn running_without(before: Field, after: Field, number: Int, numbers: [Int]) {
+  require is_withdrawal(before, after, number)
+  claim after.running(numbers) == before.running(numbers).filter(placed => placed != number)
+
+  if numbers.size > 0 {
+    running_without(before, after, number, numbers[..numbers.size - 1])
+    prove numbers == numbers[..numbers.size - 1] + [numbers[numbers.size - 1]]
+  }
+}

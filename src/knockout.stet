@@ -1,0 +1,133 @@
+// A slow definition of the bracket, which is never built. `shortlist` is proved to agree with it,
+// so that other claims can name a field's standing, and compare the standings of two fields.
+part of bracket
+
+type Meeting = low_wins | high_wins | low_forfeits | high_forfeits | undecided
+
+spec fn Field.meeting(self, low: Int, high: Int) -> Meeting {
+  if @wins.has((low, high)) { return :low_wins }
+  if @wins.has((high, low)) { return :high_wins }
+
+  match (@withdrawn.get(low), @withdrawn.get(high)) {
+    (none, none) => :undecided
+    (some(_), none) => :low_forfeits
+    (none, some(_)) => :high_forfeits
+    (some(low_turn), some(high_turn)) => if low_turn <= high_turn {
+      :low_forfeits
+    } else {
+      :high_forfeits
+    }
+  }
+}
+
+// Like a Standing, but it lists those who have withdrawn too.
+spec data Order { ranked: List<Int>, needed: List<Pair> }
+
+spec fn Standing.order(self) -> Order { Order { ranked: @ranked, needed: @needed } }
+
+// What two halves send up, from these positions in their orders on.
+spec fn Field.merged(self, left: Order, right: Order, at_left: Int, at_right: Int) -> Order {
+  decreases max(left.ranked.size - at_left, 0) + max(right.ranked.size - at_right, 0)
+
+  match (left.ranked.get(at_left), right.ranked.get(at_right)) {
+    (some(low), some(high)) => match @meeting(low, high) {
+      :low_wins => led_by([low], @merged(left, right, at_left + 1, at_right))
+      :high_wins => led_by([high], @merged(left, right, at_left, at_right + 1))
+      :low_forfeits => @merged(left, right, at_left + 1, at_right)
+      :high_forfeits => @merged(left, right, at_left, at_right + 1)
+      :undecided => Order {
+        ranked: [],
+        needed: if 0 < low < high <= @size { [Pair { low, high }] } else { [] },
+      }
+    }
+    (none, some(_)) if left.needed.is_empty() => Order {
+      ranked: right.ranked[at_right..],
+      needed: right.needed,
+    }
+    (some(_), none) if right.needed.is_empty() => Order {
+      ranked: left.ranked[at_left..],
+      needed: left.needed,
+    }
+    (none, some(_)) => Order { ranked: [], needed: left.needed }
+    (some(_), none) => Order { ranked: [], needed: right.needed }
+    (none, none) => Order { ranked: [], needed: left.needed + right.needed }
+  }
+}
+
+spec fn led_by(first: [Int], rest: Order) -> Order {
+  Order { ranked: first + rest.ranked, needed: rest.needed }
+}
+
+spec fn Field.order(self, from: Int, to: Int) -> Order {
+  decreases to - from
+
+  if to - from < 2 { return Order { ranked: range_list(from, to), needed: [] } }
+
+  middle = from + (to - from) / 2
+  @merged(@order(from, middle), @order(middle, to), 0, 0)
+}
+
+spec fn Field.running(self, numbers: [Int]) -> [Int] {
+  numbers.filter(number => not @withdrawn.has(number))
+}
+
+// The places that are decided, up to `length` of them.
+pub spec fn Field.places(self, length: Int) -> [Int] {
+  all = @running(@order(1, @size + 1).ranked)
+  if all.size > length >= 0 { all[..length] } else { all }
+}
+
+// The matches that the next place is waiting for.
+pub spec fn Field.needs(self, length: Int) -> [Pair] {
+  if @places(length).size == length { [] } else { @order(1, @size + 1).needed }
+}
+
+// The two have the same applications, withdrawals and wins, in whatever order those are kept.
+pub spec fn Field.has_facts_of(self, other: Field) -> Bool {
+  @size == other.size
+    and (every number: Int { @withdrawn.get(number) == other.withdrawn.get(number) })
+    and every win: (Int, Int) { @wins.has(win) == other.wins.has(win) }
+}
+
+pub proof fn standing_follows_from_facts(one: Field, other: Field, length: Int) {
+  require one.has_facts_of(other)
+  claim one.places(length) == other.places(length) and one.needs(length) == other.needs(length)
+
+  same_order(one, other, 1, one.size + 1)
+  same_running(one, other, one.order(1, one.size + 1).ranked)
+}
+
+// `after` is `before` once `number` has withdrawn, later than any other.
+pub spec fn is_withdrawal(before: Field, after: Field, number: Int) -> Bool {
+  after.size == before.size
+    and (every win: (Int, Int) { after.wins.has(win) == before.wins.has(win) })
+    and (every other: Int {
+      other == number or after.withdrawn.get(other) == before.withdrawn.get(other)
+    })
+    and not before.withdrawn.has(number)
+    and after.withdrawn.get(number) is some(turn)
+    and every _, earlier in before.withdrawn { earlier < turn }
+}
+
+pub proof fn withdrawal_keeps_places(before: Field, after: Field, number: Int, length: Size) {
+  require is_withdrawal(before, after, number)
+
+  // Everyone else who had a place still has one, in the same order and ahead of any newcomer.
+  claim before.places(length).filter(placed => placed != number).is_prefix_of(after.places(length))
+
+  // A finished shortlist that it wasn't on stays as it was, and asks for no match.
+  claim if before.needs(length).is_empty() and not before.places(length).has(number) {
+    after.places(length) == before.places(length) and after.needs(length).is_empty()
+  }
+
+  order_grows(before, after, 1, before.size + 1)
+  spec was = before.order(1, before.size + 1).ranked
+  spec now = after.order(1, before.size + 1).ranked
+  spec places = before.places(length)
+  running_without(before, after, number, was)
+  prove now == was + now[was.size..]
+  prove after.running(now) == after.running(was) + after.running(now[was.size..])
+  prove before.running(was) == places + before.running(was)[places.size..]
+  prove places.filter(placed => placed != number).is_prefix_of(after.running(was))
+  prove if not places.has(number) { places.filter(placed => placed != number) == places }
+}
