@@ -72,6 +72,7 @@ Proved for every route, taking the store library's word for its tables:
 - No reader ever has a vote on, or holds, a pair with an application that they have a conflict with.
 - A reader has at most one vote on a pair, and can only cast it themselves, while they hold the pair.
   Only a conflict removes it, and a conflict is never taken back.
+- A vote counts for the application that its request named the winner, and changes no other vote.
 - A match has a winner exactly when one side has more than half of the round's panel, and the vote
   that makes that majority closes it. No more readers hold a pair than the fewest votes that could
   settle it.
@@ -90,7 +91,7 @@ Proved of the bracket, for any settled comparisons and withdrawals:
 
 Only tested:
 - Feeding the stored votes to the bracket, opening the matches that it asks for, and what the replies
-  say, including that a vote goes to the side that the request named. Random rounds are compared with
+  say. Random rounds are compared with
   a slow model at each step (src/model.tests).
 - That a whole round takes no more matches than a knockout needs.
 - Favoring readers who know one of the pair, the seats that are kept for them, holds that lapse,

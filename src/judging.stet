@@ -45,6 +45,10 @@ table why_no_pair(round_status: tournament.Status) -> NextStatus {
 data Vote is Json { winner: Int, loser: Int }
 
 fn vote(caller: SignedIn<Text>, request: Request, cast: Vote) -> Response {
+  claim before tournament.vote(_, _, _, winner, loser, _) {
+    winner == cast.winner and loser == cast.loser
+  }
+
   database.write(request, caller, (state, tx) => {
     round = access.signed_in_reader(state, tx.user_id).round
     tournament.vote(edit state, round, tx.user_id, cast.winner, cast.loser, tx.now)

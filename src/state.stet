@@ -1,4 +1,6 @@
 // The stored data, and the rules that every change to it has to pass.
+part facts
+
 import error
 import unicode
 import server/saved_state { Tx }

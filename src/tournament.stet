@@ -2,7 +2,7 @@
 import error
 import ./ballot { Ballot, Side }
 import ./bracket { Field, Pair, Standing }
-import ./state { BallotKey, State }
+import ./state { BallotKey, is_match, State }
 
 fn field(state: State, round: Str) -> Field {
   var wins = Set<(Int, Int)>()
@@ -55,6 +55,7 @@ spec fn has_same_votes(before: State, after: State) -> Bool {
 pub fn advance(edit state: State, round: Str, now: Moment) {
   claim identical(state, State { ..old state, ballots: state.ballots })
   claim has_same_votes(old state, state)
+  claim succeeds == (state.rounds.row(round) is not none)
 
   panel_size = state.round(round).panel_size
   needed = Set.of(standing(state, round).needed)
@@ -97,6 +98,26 @@ pub fn withdraw(edit state: State, round: Str, number: Int, now: Moment) {
 }
 
 pub fn vote(edit state: State, round: Str, reader: Str, winner: Int, loser: Int, now: Moment) {
+  // It's accepted exactly when the reader holds that pair.
+  claim every key: BallotKey {
+    if is_match(key, round, winner, loser) and (old state).rounds.row(round) is not none {
+      succeeds == (old state).holds(key, reader)
+    }
+  }
+
+  // It counts for the application that was named the winner, and no other vote comes or goes.
+  claim if succeeds {
+    winner != loser and every key: BallotKey {
+      every voter: Text {
+        every number: Int {
+          state.backs(key, voter, number)
+            == ((old state).backs(key, voter, number)
+              or (is_match(key, round, winner, loser) and voter == reader and number == winner))
+        }
+      }
+    }
+  }
+
   pair = Pair.of(winner, loser) else fail error.bad_request("The winner and the loser must differ.")
   var ballot = state.ballots.get((round, pair)) else fail refusal_error(:not_handed_out)
   ballot.vote(reader, if winner == pair.low { Side.low } else { Side.high }) catch refusal {
