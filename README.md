@@ -78,7 +78,8 @@ Proved for every route, taking the store library's word for its tables:
   settle it.
 - Withdrawing an application changes no vote in any match, so every settled comparison stays.
 
-Proved of the bracket, for any settled comparisons and withdrawals:
+Proved of the shortlist, for any stored votes and withdrawals:
+- It lists each match that has a majority once, with its winner and its counts of votes, and no other.
 - If some ranking agrees with every settled comparison, the places are in that order, and nobody
   who's still in the running and has no place ranks above someone who has.
 - Nobody is listed twice, or after withdrawing.
@@ -90,7 +91,7 @@ Proved of the bracket, for any settled comparisons and withdrawals:
   application wasn't on it, the shortlist stays as it was and no match is asked for.
 
 Only tested:
-- Feeding the stored votes to the bracket, opening the matches that it asks for, and what the replies
+- Opening the matches that the bracket asks for, and what the other replies
   say. Random rounds are compared with
   a slow model at each step (src/model.tests).
 - That a whole round takes no more matches than a knockout needs.

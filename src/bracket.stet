@@ -34,14 +34,14 @@ pub fn Pair.has(self, number: Int) -> Bool { @low == number or @high == number }
 pub data Standing { ranked: List<Int>, needed: List<Pair> }
 
 // Any way of scoring the applications. The claims below hold for all of them at once.
-spec fn score(scores: [Int], number: Int) -> Int { scores.get(number) else 0 }
+pub spec fn score(scores: [Int], number: Int) -> Int { scores.get(number) else 0 }
 
 // No settled match was won by the side with the lower score.
-spec fn Field.agrees_with(self, scores: [Int]) -> Bool {
+pub spec fn Field.agrees_with(self, scores: [Int]) -> Bool {
   every win in @wins { score(scores, win.0) >= score(scores, win.1) }
 }
 
-spec fn is_descending(ranked: [Int], scores: [Int]) -> Bool {
+pub spec fn is_descending(ranked: [Int], scores: [Int]) -> Bool {
   every i in 0..ranked.size {
     every j in i..ranked.size { score(scores, ranked[i]) >= score(scores, ranked[j]) }
   }
@@ -60,7 +60,7 @@ spec fn Field.is_all_ranked(self, ranked: [Int], from: Int, to: Int) -> Bool {
   every number in from..to { @withdrawn.has(number) or ranked.has(number) }
 }
 
-spec fn has_each_once(ranked: [Int], from: Int, to: Int) -> Bool {
+pub spec fn has_each_once(ranked: [Int], from: Int, to: Int) -> Bool {
   (every number in ranked { from <= number < to }) and every i in 0..ranked.size {
     every j in i + 1..ranked.size { ranked[i] != ranked[j] }
   }

@@ -17,3 +17,80 @@ pub spec fn State.holds(self, key: BallotKey, reader: Str) -> Bool {
 pub spec fn is_match(key: BallotKey, round: Str, one: Int, other: Int) -> Bool {
   key.0 == round and key.1.low == min(one, other) and key.1.high == max(one, other)
 }
+
+// More than half of the match's panel back application `number`.
+pub spec fn State.has_won(self, key: BallotKey, number: Int) -> Bool {
+  ballot = @ballots.row(key) else return false
+  (number == key.1.low and 2 * ballot.for_low.size > ballot.panel_size)
+    or (number == key.1.high and 2 * ballot.for_high.size > ballot.panel_size)
+}
+
+// The field has the round's applications and withdrawals, and a win for each majority and no other.
+pub spec fn State.has_field(self, round: Str, field: Field) -> Bool {
+  field.size == @applications.count_in(:under(round))
+    and (every number: Int {
+      field.withdrawn.get(number) == @applications.row((round, number))?.withdrawal
+    })
+    and every win: (Int, Int) {
+      field.wins.has(win)
+        == (Pair.of(win.0, win.1) is some(pair) and @has_won((round, pair), win.0))
+    }
+}
+
+pub spec fn State.votes_for(self, key: BallotKey, number: Int) -> Int {
+  ballot = @ballots.row(key) else return 0
+  if number == key.1.low { ballot.for_low.size } else { ballot.for_high.size }
+}
+
+pub spec fn State.has_withdrawn(self, round: Str, number: Int) -> Bool {
+  Int.min_value() <= number <= Int.max_value()
+    and @applications.row((round, number))?.withdrawal is not none
+}
+
+// No majority in the round backs the side with the lower score.
+pub spec fn State.votes_agree_with(self, round: Str, scores: [Int]) -> Bool {
+  every pair: Pair {
+    (not @has_won((round, pair), pair.low) or score(scores, pair.low) >= score(scores, pair.high))
+      and (not @has_won((round, pair), pair.high)
+        or score(scores, pair.high) >= score(scores, pair.low))
+  }
+}
+
+// These are in the order of any ranking that fits the stored votes, and no application that's still
+// in the running was left out in favor of a weaker one.
+pub spec fn State.are_best(self, round: Str, placed: [Int]) -> Bool {
+  size = @applications.count_in(:under(round))
+  bracket.has_each_once(placed, 1, size + 1)
+    and (every number in placed { not @has_withdrawn(round, number) })
+    and every scores: List<Int> {
+      if @votes_agree_with(round, scores) {
+        bracket.is_descending(placed, scores) and every other in 1..=size {
+          @has_withdrawn(round, other)
+            or placed.has(other)
+            or every number in placed { score(scores, number) >= score(scores, other) }
+        }
+      }
+    }
+}
+
+// These are the places that the bracket gives for the stored votes. There are none before the
+// start.
+pub spec fn State.has_places(self, round: Str, placed: [Int]) -> Bool {
+  length = @length_once_started(round) else return placed.is_empty()
+  every field: Field {
+    if @has_field(round, field) { placed == field.places(length) }
+  }
+}
+
+// These are the matches that the bracket asks for, given the stored votes.
+pub spec fn State.needs(self, round: Str, pairs: [Pair]) -> Bool {
+  length = @length_once_started(round) else return pairs.is_empty()
+  every field: Field {
+    if @has_field(round, field) { pairs == field.needs(length) }
+  }
+}
+
+spec fn State.length_once_started(self, round: Str) -> Int? {
+  rules = try @rounds.row(round)
+  if rules.has_started { rules.shortlist_length } else { none }
+}

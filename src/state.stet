@@ -6,7 +6,7 @@ import unicode
 import server/saved_state { Tx }
 import server/store
 import ./ballot { Ballot, PanelSize }
-import ./bracket { Pair }
+import ./bracket { Field, Pair, score }
 
 pub const max_applications = 2_000  // in one round
 pub const max_readers = 1_000       // in one round

@@ -5,8 +5,17 @@ import ./bracket { Field, Pair, Standing }
 import ./state { BallotKey, is_match, State }
 
 fn field(state: State, round: Str) -> Field {
+  claim state.has_field(round, result)
+
   var wins = Set<(Int, Int)>()
   for row in state.ballots.all().under(round) {
+    invariant every win: (Int, Int) {
+      wins.has(win)
+        == (Pair.of(win.0, win.1) is some(match_pair)
+          and state.has_won((round, match_pair), win.0)
+          and not _rest.rows_left().has((round, match_pair)))
+    }
+
     (_, pair) = row.key()
     side = row.value().winner() else continue
     wins.add(if side is :low { (pair.low, pair.high) } else { (pair.high, pair.low) })
@@ -16,8 +25,21 @@ fn field(state: State, round: Str) -> Field {
 }
 
 pub fn withdrawals(state: State, round: Str) -> Map<Int, Int> {
+  claim every number: Int {
+    result.get(number) == state.applications.row((round, number))?.withdrawal
+  }
+
   var turns = Map<Int, Int>()
   for row in state.applications.all().under(round) {
+    invariant every number: Int {
+      turns.get(number)
+        == if _rest.rows_left().has((round, number)) {
+          none
+        } else {
+          state.applications.row((round, number))?.withdrawal
+        }
+    }
+
     if row.value().withdrawal is some(turn) { turns[row.key().1] = turn }
   }
 
@@ -26,10 +48,31 @@ pub fn withdrawals(state: State, round: Str) -> Map<Int, Int> {
 
 // No place is given before the round starts, since more applications may come.
 pub fn standing(state: State, round: Str) -> Standing {
+  claim succeeds == (state.rounds.row(round) is not none)
+  claim if succeeds {
+    state.has_places(round, result.ranked) and state.needs(round, result.needed)
+  }
+
+  claim if succeeds { state.are_best(round, result.ranked) }
+
   rules = state.round(round)
   if not rules.has_started { return Standing { ranked: [], needed: [] } }
 
-  bracket.shortlist(field(state, round), rules.shortlist_length)
+  current = field(state, round)
+  prove every stored: Field {
+    if state.has_field(round, stored) {
+      stored.places(rules.shortlist_length) == current.places(rules.shortlist_length)
+        and stored.needs(rules.shortlist_length) == current.needs(rules.shortlist_length)
+    }
+  } by {
+    bracket.standing_follows_from_facts(stored, current, rules.shortlist_length)
+  }
+
+  prove every scores: List<Int> {
+    if state.votes_agree_with(round, scores) { current.agrees_with(scores) }
+  }
+
+  bracket.shortlist(current, rules.shortlist_length)
 }
 
 // Every match has the votes that it had, and nobody new holds one. Any new match is blank.
