@@ -77,6 +77,8 @@ Proved for every route, taking the store library's word for its tables:
   that makes that majority closes it. No more readers hold a pair than the fewest votes that could
   settle it.
 - Withdrawing an application changes no vote in any match, so every settled comparison stays.
+- After every change, the open matches are exactly those that the bracket asks for, given the stored
+  votes. None has a withdrawn side, and nobody holds a pair that isn't open.
 
 Proved of the shortlist, for any stored votes and withdrawals:
 - It lists each match that has a majority once, with its winner and its counts of votes, and no other.
@@ -91,9 +93,8 @@ Proved of the shortlist, for any stored votes and withdrawals:
   application wasn't on it, the shortlist stays as it was and no match is asked for.
 
 Only tested:
-- Opening the matches that the bracket asks for, and what the other replies
-  say. Random rounds are compared with
-  a slow model at each step (src/model.tests).
+- What the other replies say. Random rounds are compared with a slow model at each step
+  (src/model.tests).
 - That a whole round takes no more matches than a knockout needs.
 - Favoring readers who know one of the pair, the seats that are kept for them, holds that lapse,
   revoked readers and `short_of_readers`. The model says exactly which pair each reader is handed,

@@ -29,6 +29,7 @@ fn enter(admin: Admin, request: Request, round: Str, number: Int, reader: Str) -
 // Takes the reader out of each of this application's matches. Returns whether they were in any.
 fn strike_out(edit state: State, round: Str, number: Int, reader: Str) -> Bool {
   claim identical(state, State { ..old state, ballots: state.ballots })
+  claim result or identical(state, old state)
   claim every key: BallotKey {
     if key.0 == round and key.1.has(number) {
       is_struck((old state).ballots.row(key), state.ballots.row(key), reader)
@@ -40,6 +41,7 @@ fn strike_out(edit state: State, round: Str, number: Int, reader: Str) -> Bool {
   keys = state.ballots.keys_in(:under(round))
   var was_involved = false
   for done, key in keys {
+    invariant was_involved or identical(state, old state)
     invariant every other: BallotKey {
       if keys[..done].has(other) and other.1.has(number) {
         is_struck((old state).ballots.row(other), state.ballots.row(other), reader)

@@ -94,3 +94,30 @@ spec fn State.length_once_started(self, round: Str) -> Int? {
   rules = try @rounds.row(round)
   if rules.has_started { rules.shortlist_length } else { none }
 }
+
+pub spec fn State.is_open(self, key: BallotKey) -> Bool {
+  @ballots.row(key)?.open_since is not none
+}
+
+// The round's open matches are exactly those that the bracket asks for.
+pub spec fn State.is_up_to_date(self, round: Str) -> Bool {
+  length = @length_once_started(round) else return every pair: Pair { not @is_open((round, pair)) }
+  every field: Field {
+    if @has_field(round, field) {
+      every pair: Pair { @is_open((round, pair)) == field.needs(length).has(pair) }
+    }
+  }
+}
+
+// Nobody holds a closed match, so nobody is asked for a comparison that isn't needed.
+pub spec fn State.opens_just_needed_matches(self) -> Bool {
+  every round: Text { @is_up_to_date(round) }
+}
+
+pub spec fn State.has_no_withdrawn_entrant(self) -> Bool {
+  every key: BallotKey {
+    if @is_open(key) {
+      not @has_withdrawn(key.0, key.1.low) and not @has_withdrawn(key.0, key.1.high)
+    }
+  }
+}

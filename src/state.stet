@@ -67,6 +67,14 @@ pub data BallotIndexes { open: store.Index<Text>, holder: store.Index<Text> }
 
 pub BallotIndexes is store.Indexes<BallotKey, Ballot> {
   fn add_keys(edit self, key: BallotKey, ballot: Ballot) {
+    claim every round: Text {
+      @open.has(round) == ((old @open).has(round) or (ballot.is_open() and round == key.0))
+    }
+
+    claim every reader: Text {
+      @holder.has(reader) == ((old @holder).has(reader) or ballot.holders.has(reader))
+    }
+
     if ballot.is_open() { @open.add(key.0) }
     for reader, _ in ballot.holders { @holder.add_unique(reader) }  // one pair at a time
   }
@@ -194,6 +202,8 @@ pub State is saved_state.Stored {
 
     if not tx.skips_proof {
       proved require if before.has_no_conflicted_judge() { after.has_no_conflicted_judge() }
+      proved require if before.opens_just_needed_matches() { after.opens_just_needed_matches() }
+      proved require if before.has_no_withdrawn_entrant() { after.has_no_withdrawn_entrant() }
     }
   }
 }
@@ -218,4 +228,8 @@ pub spec fn State.has_no_conflicted_judge(self) -> Bool {
   }
 }
 
-pub proof fn new_state_has_no_conflicted_judge() { claim State {}.has_no_conflicted_judge() }
+pub proof fn new_state_is_valid() {
+  claim State {}.has_no_conflicted_judge()
+  claim State {}.opens_just_needed_matches()
+  claim State {}.has_no_withdrawn_entrant()
+}

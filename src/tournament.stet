@@ -54,6 +54,11 @@ pub fn standing(state: State, round: Str) -> Standing {
   }
 
   claim if succeeds { state.are_best(round, result.ranked) }
+  claim if succeeds {
+    every pair in result.needed {
+      not state.has_withdrawn(round, pair.low) and not state.has_withdrawn(round, pair.high)
+    }
+  }
 
   rules = state.round(round)
   if not rules.has_started { return Standing { ranked: [], needed: [] } }
@@ -99,19 +104,56 @@ pub fn advance(edit state: State, round: Str, now: Moment) {
   claim identical(state, State { ..old state, ballots: state.ballots })
   claim has_same_votes(old state, state)
   claim succeeds == (state.rounds.row(round) is not none)
+  claim if succeeds { state.is_up_to_date(round) }
+  claim every key: BallotKey {
+    if key.0 != round {
+      identical(state.ballots.row(key), (old state).ballots.row(key))
+    } else if state.is_open(key) and succeeds {
+      not state.has_withdrawn(round, key.1.low) and not state.has_withdrawn(round, key.1.high)
+    }
+  }
 
   panel_size = state.round(round).panel_size
-  needed = Set.of(standing(state, round).needed)
-  for key in state.ballots.all_with_key(it => it.open, round).keys() {
+  pairs = standing(state, round).needed
+  needed = Set.of(pairs)
+  keys = state.ballots.all_with_key(it => it.open, round).keys()
+  prove every key: BallotKey { keys.has(key) == (key.0 == round and state.is_open(key)) }
+  for done, key in keys {
+    invariant every other: BallotKey {
+      other.0 == round or identical(state.ballots.row(other), (old state).ballots.row(other))
+    }
+
+    invariant every other: BallotKey {
+      if other.0 == round and state.is_open(other) {
+        needed.has(other.1) or keys[done..].has(other)
+      }
+    }
+
     if not needed.has(key.1) { _ = state.ballots.update(key, ballot => ballot.suspend()) }
   }
 
   for pair in needed {
+    invariant every other: BallotKey {
+      other.0 == round or identical(state.ballots.row(other), (old state).ballots.row(other))
+    }
+
+    invariant every other: Pair {
+      if needed.has(other) {
+        _rest.has(other) or state.is_open((round, other))
+      } else {
+        not state.is_open((round, other))
+      }
+    }
+
     var ballot = state.ballots.get((round, pair)) else Ballot(panel_size)
     if ballot.is_open() { continue }
 
     ballot.open(now)
     state.ballots.put((round, pair), ballot)
+  }
+
+  prove every field: Field {
+    if state.has_field(round, field) { (old state).has_field(round, field) }
   }
 }
 
