@@ -173,11 +173,24 @@ pub fn start(edit state: State, round: Str, now: Moment) {
 pub fn withdraw(edit state: State, round: Str, number: Int, now: Moment) {
   // No match gains or loses a vote, so each settled comparison stays as it was.
   claim has_same_votes(old state, state)
+  claim if succeeds { state.has_withdrawn(round, number) }
+  claim if (old state).has_withdrawn(round, number) { identical(state, old state) }
+
+  // The bracket sees just the change that `bracket.withdrawal_keeps_places` is about.
+  claim if succeeds and not (old state).has_withdrawn(round, number) {
+    every before: Field {
+      every after: Field {
+        if (old state).has_field(round, before) and state.has_field(round, after) {
+          bracket.is_withdrawal(before, after, number)
+        }
+      }
+    }
+  }
 
   var application = state.application(round, number)
   if application.is_withdrawn() { return }
 
-  application.withdrawal = withdrawals(state, round).size
+  application.withdrawal = (withdrawals(state, round).values().max() else -1) + 1
   state.applications.put((round, number), application)
   advance(edit state, round, now)
 }
