@@ -82,6 +82,7 @@ Proved for every route, taking the store library's word for its tables:
 
 Proved of the shortlist, for any stored votes and withdrawals:
 - It lists each match that has a majority once, with its winner and its counts of votes, and no other.
+- It says `finished` exactly when the round has started and has no open match.
 - If some ranking agrees with every settled comparison, the places are in that order, and nobody
   who's still in the running and has no place ranks above someone who has.
 - Nobody is listed twice, or after withdrawing.

@@ -40,6 +40,7 @@ fn shortlist_of(state: State, round: Str) -> Shortlist {
     }
   }
 
+  claim if succeeds { tournament.is_status_of(state, round, result.status) }
   claim if succeeds { are_comparisons_of(state, round, result.comparisons) }
   claim if succeeds {
     every number: Int {

@@ -159,7 +159,19 @@ pub fn advance(edit state: State, round: Str, now: Moment) {
 
 pub type Status = not_started | judging | finished
 
+// A round that has started is finished exactly when it has no open match.
+pub spec fn is_status_of(state: State, round: Str, status: Status) -> Bool {
+  has_started = state.rounds.row(round)?.has_started == true
+  match status {
+    :not_started => not has_started
+    :judging => has_started and any key: BallotKey { key.0 == round and state.is_open(key) }
+    :finished => has_started and every key: BallotKey { key.0 != round or not state.is_open(key) }
+  }
+}
+
 pub fn status(state: State, round: Str) -> Status {
+  claim if succeeds { is_status_of(state, round, result) }
+
   if not state.round(round).has_started { return :not_started }
 
   if state.ballots.count_by(it => it.open, round) > 0 { :judging } else { :finished }
