@@ -105,4 +105,5 @@ Only tested:
 - That an acknowledged vote survives crashes, disk faults and calls that overlap.
 - The largest rounds, on the built server (test/large_round.py and slow/largest_rounds.sh).
 
-The store checks at every change that a reader holds only one pair.
+Checked by the store at every change, and not proved: a reader holds only one pair, only in their own
+round, and only while they have a token.

@@ -129,8 +129,7 @@ pub State is saved_state.Stored {
   // The routes refuse a bad request themselves. These are for the day that one has a bug.
   fn rules(before: State, after: State, edit tx: Tx) {
     // A new table won't compile until it's listed here.
-    State { rounds, applications, summaries: _, readers: _, conflicts, readings: _, ballots } =
-      after
+    State { rounds, applications, summaries: _, readers, conflicts, readings: _, ballots } = after
 
     no_conflicted_judge = ballots.all_changes(before.ballots, ((round, pair), _, new) => {
       ballot = new else return true
@@ -200,12 +199,39 @@ pub State is saved_state.Stored {
     kept_withdrawals_stay = tx.keeps_rule("a withdrawal is final", withdrawals_stay)
     proved require kept_withdrawals_stay
 
+    entrants_are_running = ballots.all_changes(before.ballots, ((round, pair), _, new) => {
+      new?.open_since is none
+        or [pair.low, pair.high].all(
+          number => applications.get((round, number))?.withdrawal is none
+        )
+    })
+      and applications.all_changes(before.applications, ((round, number), _, new) => {
+        new?.withdrawal is none
+          or not ballots.all_with_key(it => it.open, round).any(row => row.key().1.has(number))
+      })
+
+    tx.guard_rule("no open match has a withdrawn application", entrants_are_running)
+
+    holders_are_active = ballots.all_changes(before.ballots, ((round, _), _, new) => {
+      ballot = new else return true
+      ballot.holders.all((reader, _) => is_active_in(readers.get(reader), round))
+    })
+      and readers.all_changes(before.readers, (id, _, new) => {
+        ballots.all_with_key(it => it.holder, id).all(row => is_active_in(new, row.key().0))
+      })
+
+    tx.guard_rule("only an active reader of a round holds one of its pairs", holders_are_active)
+
     if not tx.skips_proof {
       proved require if before.has_no_conflicted_judge() { after.has_no_conflicted_judge() }
       proved require if before.opens_just_needed_matches() { after.opens_just_needed_matches() }
       proved require if before.has_no_withdrawn_entrant() { after.has_no_withdrawn_entrant() }
     }
   }
+}
+
+fn is_active_in(reader: Reader?, round: Str) -> Bool {
+  reader is some(found) and found.is_active() and found.round == round
 }
 
 fn is_turn_of(ballot: Ballot, voter: Str, caller: Str) -> Bool {

@@ -11,6 +11,10 @@ fn midway() -> State {
   round = Round { title: "Spring", shortlist_length: 1, panel_size: 5, head_start_minutes: 0 }
   state.rounds.put("spring", round)
   state.applications.put(("spring", 3), Application { title: "Choir", withdrawal: 0 })
+  for id in ["ann", "bo", "cy", "di"] {
+    state.readers.put(id, Reader { round: "spring", name: id, token_hash: id })
+  }
+
   state.conflicts.put(("spring", 2, "cy"), now)
   ballot.open(now)
   for reader in ["ann", "bo"] { ballot.hand_to(reader, now) }
@@ -85,4 +89,42 @@ test "a withdrawal is final" {
   expect broken_by("", state => state.applications.put(("spring", 3), Application {
     title: "Choir",
   })) == "a withdrawal is final"
+}
+
+test "no open match has a withdrawn application" {
+  withdrawn = Application { title: "Garden", withdrawal: 1 }
+  number = each(1, 2)
+  expect broken_by("", state => state.applications.put(("spring", number), withdrawn))
+    .starts_with("no open match")
+
+  expect broken_by("", state => {
+    state.applications.put(("spring", number), withdrawn)
+    _ = state.ballots.update(key, ballot => ballot.suspend())
+  }) == ""
+
+  var opened = Ballot(5)
+  opened.open(now)
+  pair = each(Pair { low: 1, high: 3 }, Pair { low: 3, high: 4 })
+  expect broken_by("", state => state.ballots.put(("spring", pair), opened))
+    .starts_with("no open match")
+}
+
+test "only an active reader of a round holds one of its pairs" {
+  unfit = each(
+    Reader { round: "spring", name: "Ed", token_hash: none },
+    Reader { round: "fall", name: "Ed", token_hash: "ed" },
+  )
+
+  expect broken_by("", state => state.readers.put("bo", unfit)).starts_with("only an active")
+  expect broken_by("", state => {
+    state.readers.put("bo", unfit)
+    _ = state.ballots.update(key, ballot => ballot.release("bo"))
+  }) == ""
+
+  expect broken_by("di", state => {
+    state.readers.put("di", unfit)
+    _ = state.ballots.update(key, ballot => ballot.hand_to("di", now))
+  }).starts_with("only an active")
+
+  expect broken_by_ballot("ed", ballot => ballot.hand_to("ed", now)).starts_with("only an active")
 }
