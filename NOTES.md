@@ -26,7 +26,8 @@
 6. The shortlist follows from the comparisons: no application is passed over for one that the readers
    found weaker, and none is listed twice or after it has withdrawn.
 7. A vote that was acknowledged is never lost, unless a conflict strikes it out.
-8. Nothing that a reader is sent shows which side is ahead in an open match.
+8. Nothing that a reader is sent shows which side is ahead in an open match. While they hold a
+   pair, nothing that they're sent depends on how the others voted on it.
 
 ## Other rules that a user would notice
 - The bracket is seeded in the order that applications were entered, and takes no more of them once

@@ -93,6 +93,9 @@ Proved of the shortlist, for any stored votes and withdrawals:
 - A withdrawal leaves everyone else's places in their order. If the shortlist was finished and the
   application wasn't on it, the shortlist stays as it was and no match is asked for.
 
+Proved of a reader's three routes (src/privacy.stet):
+- While they hold a pair, no reply or refusal depends on how anyone else voted on it.
+
 Only tested:
 - What the other replies say. Random rounds are compared with a slow model at each step
   (src/model.tests).

@@ -2,12 +2,19 @@
 // they have less to read.
 import ./ballot { Ballot }
 import ./bracket { Pair }
-import ./state { State }
+import ./state { BallotKey, State }
 
 pub data Hold { pair: Pair, handed_at: Moment }
 
 // Returns the pair that the reader holds, after handing them one if they had none.
 pub fn next_pair(edit state: State, round: Str, reader: Str, now: Moment) -> Hold? {
+  // Asking again changes nothing, and buys no more time.
+  claim every key: BallotKey {
+    if (old state).ballots.row(key) is some(held) and held.holders.get(reader) is some(handed_at) {
+      succeeds and result == Hold { pair: key.1, handed_at } and identical(state, old state)
+    }
+  }
+
   if state.ballots.find(it => it.holder, reader) is some(((_, pair), ballot)) {
     return Hold { pair, handed_at: ballot.holders[reader] }
   }

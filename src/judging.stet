@@ -1,5 +1,6 @@
 // The routes by which a reader asks for a pair and votes on it. They show no tallies or places, so
-// that each vote is the reader's own.
+// that each vote is the reader's own. privacy.stet proves that of `next_for` and `count_vote`, so
+// put any new logic there.
 import json { Json }
 import server/http { Request, Response, SignedIn }
 import server/verbs { Verbs }
@@ -14,25 +15,34 @@ pub fn add_routes(edit router: http.Router<Text>) {
   router.write("POST /votes", vote)
 }
 
-data Proposal is Json { number: Int, title: Text, summary: Text }
+pub data Proposal is Json { number: Int, title: Text, summary: Text }
 
 fn proposal(state: State, round: Str, number: Int) -> Proposal {
   title = state.application(round, number).title
   Proposal { number, title, summary: state.summary(round, number) }
 }
 
-type NextStatus = compare | wait | not_started | finished
-data Next is Json { status: NextStatus, pair: List<Proposal>? = none, held_until: Moment? = none }
+pub type NextStatus = compare | wait | not_started | finished
+
+pub data Next is Json {
+  status: NextStatus,
+  pair: List<Proposal>? = none,
+  held_until: Moment? = none,
+}
 
 fn next(caller: SignedIn<Text>, request: Request) -> Response {
   database.write(request, caller, (state, tx) => {
-    round = access.signed_in_reader(state, tx.user_id).round
-    hold = dealing.next_pair(edit state, round, tx.user_id, tx.now)
-      else return http.json_of(200, Next { status: why_no_pair(tournament.status(state, round)) })
-
-    pair = [hold.pair.low, hold.pair.high].map(number => proposal(state, round, number))
-    http.json_of(200, Next { status: :compare, pair, held_until: hold.handed_at + hold_time })
+    http.json_of(200, next_for(edit state, tx.user_id, tx.now))
   })
+}
+
+pub fn next_for(edit state: State, reader: Str, now: Moment) -> Next {
+  round = access.signed_in_reader(state, reader).round
+  hold = dealing.next_pair(edit state, round, reader, now)
+    else return Next { status: why_no_pair(tournament.status(state, round)) }
+
+  pair = [hold.pair.low, hold.pair.high].map(number => proposal(state, round, number))
+  Next { status: :compare, pair, held_until: hold.handed_at + hold_time }
 }
 
 table why_no_pair(round_status: tournament.Status) -> NextStatus {
@@ -42,7 +52,7 @@ table why_no_pair(round_status: tournament.Status) -> NextStatus {
 }
 
 // Both are named, so that a vote that's late or repeated can't land on the reader's next pair.
-data Vote is Json { winner: Int, loser: Int }
+pub data Vote is Json { winner: Int, loser: Int }
 
 fn vote(caller: SignedIn<Text>, request: Request, cast: Vote) -> Response {
   claim before tournament.vote(_, _, _, winner, loser, _) {
@@ -50,8 +60,12 @@ fn vote(caller: SignedIn<Text>, request: Request, cast: Vote) -> Response {
   }
 
   database.write(request, caller, (state, tx) => {
-    round = access.signed_in_reader(state, tx.user_id).round
-    tournament.vote(edit state, round, tx.user_id, cast.winner, cast.loser, tx.now)
+    count_vote(edit state, tx.user_id, cast, tx.now)
     http.empty(204)
   })
+}
+
+pub fn count_vote(edit state: State, reader: Str, cast: Vote, now: Moment) {
+  round = access.signed_in_reader(state, reader).round
+  tournament.vote(edit state, round, reader, cast.winner, cast.loser, now)
 }

@@ -11,6 +11,7 @@ import ./access
 import ./applications
 import ./conflicts
 import ./judging
+import ./privacy
 import ./progress
 import ./readers
 import ./results

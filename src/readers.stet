@@ -7,7 +7,7 @@ import server/http { Created, Reply, Request, Response, SignedIn }
 import server/verbs { Verbs }
 import ./access { Admin }
 import ./dealing
-import ./state { database, max_readers, Reader, Title }
+import ./state { database, max_readers, Reader, State, Title }
 
 pub fn add_routes(edit router: http.Router<Text>) {
   router.write("POST /rounds/:round/readers", add)
@@ -73,11 +73,13 @@ fn revoke_token(admin: Admin, request: Request, round: Str, reader: Str) -> Resp
   })
 }
 
-data Profile is Json { id: Text, name: Text, round_title: Text }
+pub data Profile is Json { id: Text, name: Text, round_title: Text }
 
 fn show_self(caller: SignedIn<Text>, request: Request) -> Profile {
-  database.read(request, state => {
-    reader = access.signed_in_reader(state, caller.id)
-    Profile { id: caller.id, name: reader.name, round_title: state.round(reader.round).title }
-  })
+  database.read(request, state => profile(state, caller.id))
+}
+
+pub fn profile(state: State, id: Str) -> Profile {
+  reader = access.signed_in_reader(state, id)
+  Profile { id, name: reader.name, round_title: state.round(reader.round).title }
 }

@@ -215,6 +215,19 @@ pub fn vote(edit state: State, round: Str, reader: Str, winner: Int, loser: Int,
     }
   }
 
+  // A refusal tells the reader only whether they've voted on that pair themselves.
+  claim if winner == loser { fails problem and identical(problem, same_sides_error()) }
+  claim every key: BallotKey {
+    if is_match(key, round, winner, loser) and not (old state).holds(key, reader) {
+      has_voted = (old state).backs(key, reader, winner) or (old state).backs(key, reader, loser)
+      fails problem
+        and identical(
+          problem,
+          refusal_error(if has_voted { :already_voted } else { :not_handed_out }),
+        )
+    }
+  }
+
   // It counts for the application that was named the winner, and no other vote comes or goes.
   claim if succeeds {
     winner != loser and every key: BallotKey {
@@ -228,7 +241,7 @@ pub fn vote(edit state: State, round: Str, reader: Str, winner: Int, loser: Int,
     }
   }
 
-  pair = Pair.of(winner, loser) else fail error.bad_request("The winner and the loser must differ.")
+  pair = Pair.of(winner, loser) else fail same_sides_error()
   var ballot = state.ballots.get((round, pair)) else fail refusal_error(:not_handed_out)
   ballot.vote(reader, if winner == pair.low { Side.low } else { Side.high }) catch refusal {
     fail refusal_error(refusal)
@@ -239,6 +252,8 @@ pub fn vote(edit state: State, round: Str, reader: Str, winner: Int, loser: Int,
   for number in [winner, loser] { state.readings.put((round, number, reader), now) }
   if is_settled { advance(edit state, round, now) }
 }
+
+fn same_sides_error() -> error.Error { error.bad_request("The winner and the loser must differ.") }
 
 fn refusal_error(refusal: ballot.Refusal) -> error.Error {
   match refusal {

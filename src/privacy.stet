@@ -1,0 +1,78 @@
+// Proves that while a reader holds a pair, nothing that they're sent depends on how the others
+// voted on it. There's a proof for each route that a reader may call, so add one for any new route.
+// Nothing calls this code.
+import error
+import ./ballot { Ballot }
+import ./bracket { Pair }
+import ./judging { Vote }
+import ./readers
+import ./state { BallotKey, is_match, State }
+
+// A refusal could give a tally away too, so it's compared like any other reply.
+type Outcome<T> = replied(T) | refused(error.Error)
+
+fn outcome<T>(reply: fn() -> T fails error.Error) -> Outcome<T> {
+  :replied(reply() catch refusal { return :refused(refusal) })
+}
+
+// Any other ballot for a match that a reader holds. It can have any votes and any other holders, so
+// long as it keeps their hold.
+pub data Swap { reader: Text, key: BallotKey, other: Ballot }
+
+fn Swap.fits(self, state: State) -> Bool {
+  ballot = state.ballots.get(@key) else return false
+  handed_at = ballot.holders.get(@reader) else return false
+  @other.holders.get(@reader) == handed_at
+}
+
+pub fn profile_hides_votes(edit state: State, swap: Swap) -> ProofOnly<Bool> fails nothing {
+  claim result
+
+  before = outcome(() => readers.profile(state, swap.reader))
+  state.ballots.put(swap.key, swap.other)
+  after = outcome(() => readers.profile(state, swap.reader))
+  proof_only(identical(before, after))
+}
+
+pub fn next_hides_votes(edit state: State, swap: Swap, now: Moment) -> ProofOnly<Bool>
+    fails nothing {
+  claim result
+
+  if not swap.fits(state) { return proof_only(true) }
+
+  var original = copy state
+  state.ballots.put(swap.key, swap.other)
+
+  // allow(lost-edit): only the reply matters
+  before = outcome(() => judging.next_for(edit original, swap.reader, now))
+  after = outcome(() => judging.next_for(edit state, swap.reader, now))
+  proof_only(identical(before, after))
+}
+
+// This covers a vote on any pair, and the one that settles the match.
+pub fn vote_hides_votes(edit state: State, swap: Swap, cast: Vote, now: Moment) -> ProofOnly<Bool>
+    fails nothing {
+  claim result
+
+  if not swap.fits(state) { return proof_only(true) }
+
+  var original = copy state
+  state.ballots.put(swap.key, swap.other)
+  if Pair.of(cast.winner, cast.loser) is some(pair)
+      and state.readers.get(swap.reader) is some(voter) {
+    if not state.rounds.has(voter.round) { return proof_only(true) }  // No route removes a round.
+
+    key: BallotKey = (voter.round, pair)
+    prove is_match(key, key.0, cast.winner, cast.loser)
+    prove state.holds(key, swap.reader) == original.holds(key, swap.reader)
+    prove state.backs(key, swap.reader, cast.winner)
+      == original.backs(key, swap.reader, cast.winner)
+    prove state.backs(key, swap.reader, cast.loser) == original.backs(key, swap.reader, cast.loser)
+  }
+
+  // allow(lost-edit): only the reply matters
+  before = outcome(() => judging.count_vote(edit original, swap.reader, cast, now))
+  after = outcome(() => judging.count_vote(edit state, swap.reader, cast, now))
+  prove (before is :replied(_)) == (after is :replied(_))
+  proof_only(identical(before, after))
+}
