@@ -93,6 +93,11 @@ Proved of the shortlist, for any stored votes and withdrawals:
 - A withdrawal leaves everyone else's places in their order. If the shortlist was finished and the
   application wasn't on it, the shortlist stays as it was and no match is asked for.
 
+Proved of the choice of a reader's next pair:
+- It's open, has a free seat, and is one that they may judge.
+- If there's such a pair of which they know one, or whose head start is over, they aren't told to
+  wait, or given one that they know less of.
+
 Proved of a reader's three routes (src/privacy.stet):
 - While they hold a pair, no reply or refusal depends on how anyone else voted on it.
 

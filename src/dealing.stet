@@ -32,13 +32,65 @@ pub fn take_back(edit state: State, reader: Str) {
   _ = state.ballots.update(key, ballot => ballot.release(reader))
 }
 
+// The match is open and has a seat that nobody has taken in the last two days, and the reader may
+// judge it.
+spec fn has_seat_for(state: State, key: BallotKey, reader: Str, now: Moment) -> Bool {
+  ballot = state.ballots.row(key) else return false
+  promised = ballot.holders.count((_, handed_at) => now - handed_at < 48h)
+  state.is_open(key)
+    and 2 * (max(ballot.for_low.size, ballot.for_high.size) + promised) < ballot.panel_size
+    and not (ballot.for_low.has(reader)
+      or ballot.for_high.has(reader)
+      or ballot.holders.has(reader))
+    and state.conflicts.row((key.0, key.1.low, reader)) is none
+    and state.conflicts.row((key.0, key.1.high, reader)) is none
+}
+
+spec fn how_many_known(state: State, key: BallotKey, reader: Str) -> Int {
+  (if state.readings.row((key.0, key.1.low, reader)) is none { 0 } else { 1 })
+    + if state.readings.row((key.0, key.1.high, reader)) is none { 0 } else { 1 }
+}
+
+// There's a seat for the reader, and either they know one of the pair or its head start is over.
+spec fn is_entitled(state: State, key: BallotKey, reader: Str, now: Moment) -> Bool {
+  rules = state.rounds.row(key.0) else return false
+  opened = state.ballots.row(key)?.open_since else return false
+  has_seat_for(state, key, reader, now)
+    and (how_many_known(state, key, reader) > 0 or now - opened >= 1m * rules.head_start_minutes)
+}
+
 // Of the matches that the reader may have, returns the first of those that they know the most of.
 fn choose(state: State, round: Str, reader: Str, now: Moment) -> Pair? {
   claim if succeeds and result is some(chosen) { not state.has_conflict(round, chosen, reader) }
+  claim if succeeds and result is some(chosen) { has_seat_for(state, (round, chosen), reader, now) }
+
+  // They aren't kept waiting, or handed a pair that they know less of, while there's one that
+  // they're entitled to.
+  claim every key: BallotKey {
+    if succeeds and key.0 == round and is_entitled(state, key, reader, now) {
+      result is some(chosen)
+        and how_many_known(state, (round, chosen), reader) >= how_many_known(state, key, reader)
+    }
+  }
 
   head_start = state.round(round).head_start()
   var best: Pair? = none, most_known = -1
   for row in state.ballots.all_with_key(it => it.open, round) {
+    invariant if best is some(chosen) {
+      has_seat_for(state, (round, chosen), reader, now)
+        and most_known == how_many_known(state, (round, chosen), reader)
+    } else {
+      most_known == -1
+    }
+
+    invariant every key: BallotKey {
+      if key.0 == round
+          and is_entitled(state, key, reader, now)
+          and not _rest.rows_left().has(key) {
+        most_known >= how_many_known(state, key, reader)
+      }
+    }
+
     ((_, pair), ballot) = (row.key(), row.value())
     if ballot.free_seats(now) == 0 { continue }
 
