@@ -57,6 +57,21 @@ test "another reader can have a pair that has been held for two days" {
   })
 }
 
+test "a reader is told when their two days end" {
+  with_server(() => {
+    contest = new_contest(applications: 2, readers: 1)
+    contest.start()
+    ann = contest.readers[0].client
+
+    // The scene begins at 09:00 on 1 March.
+    move_clock(2h)
+    held_until = ann.post("/next", "").text_at("held_until")
+    expect held_until.starts_with("2027-03-03T11:00:")
+    move_clock(2h)
+    expect ann.post("/next", "").text_at("held_until") == held_until
+  })
+}
+
 test "a round that has started takes more readers, but no more applications" {
   with_server(() => {
     contest = new_contest(applications: 2, readers: 0)

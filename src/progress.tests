@@ -32,3 +32,21 @@ test "the administrator sees who voted, and which match has run out of readers" 
     expect admin().get("{contest.path}/matches?status=not_needed").int_at("matches.size") == 1
   })
 }
+
+test "a long list of matches goes on at its cursor, and a filter looks past the first page" {
+  set_time_limit(120s)
+  with_server(() => {
+    contest = new_contest(applications: 512, readers: 1, panel: 1)
+    contest.add_conflict(512, contest.readers[0])
+    contest.start()
+
+    first = admin().get("{contest.path}/matches")
+    second = admin().get("{contest.path}/matches?from={first.text_at("next").percent_encode()}")
+    expect first.int_at("matches.size") == 200 and first.int_at("matches.199.pair.1.number") == 400
+    expect second.int_at("matches.size") == 56 and second.int_at("matches.0.pair.0.number") == 401
+    expect not second.contains(`"next"`)
+
+    stalled = admin().get("{contest.path}/matches?status=short_of_readers")
+    expect stalled.int_at("matches.size") == 1 and stalled.int_at("matches.0.pair.1.number") == 512
+  })
+}
