@@ -122,12 +122,8 @@ pub proof fn withdrawal_keeps_places(before: Field, after: Field, number: Int, l
 
   order_grows(before, after, 1, before.size + 1)
   spec was = before.order(1, before.size + 1).ranked
-  spec now = after.order(1, before.size + 1).ranked
   spec places = before.places(length)
   running_without(before, after, number, was)
-  prove now == was + now[was.size..]
-  prove after.running(now) == after.running(was) + after.running(now[was.size..])
   prove before.running(was) == places + before.running(was)[places.size..]
-  prove places.filter(placed => placed != number).is_prefix_of(after.running(was))
   prove if not places.has(number) { places.filter(placed => placed != number) == places }
 }

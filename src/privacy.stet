@@ -6,7 +6,7 @@ import ./ballot { Ballot }
 import ./bracket { Pair }
 import ./judging { Vote }
 import ./readers
-import ./state { BallotKey, is_match, State }
+import ./state { BallotKey, State }
 
 // A refusal could give a tally away too, so it's compared like any other reply.
 type Outcome<T> = replied(T) | refused(error.Error)
@@ -62,17 +62,13 @@ pub fn vote_hides_votes(edit state: State, swap: Swap, cast: Vote, now: Moment) 
       and state.readers.get(swap.reader) is some(voter) {
     if not state.rounds.has(voter.round) { return proof_only(true) }  // No route removes a round.
 
+    // The reply depends on whether they hold the pair that they name, which the swap leaves alone.
     key: BallotKey = (voter.round, pair)
-    prove is_match(key, key.0, cast.winner, cast.loser)
     prove state.holds(key, swap.reader) == original.holds(key, swap.reader)
-    prove state.backs(key, swap.reader, cast.winner)
-      == original.backs(key, swap.reader, cast.winner)
-    prove state.backs(key, swap.reader, cast.loser) == original.backs(key, swap.reader, cast.loser)
   }
 
   // allow(lost-edit): only the reply matters
   before = outcome(() => judging.count_vote(edit original, swap.reader, cast, now))
   after = outcome(() => judging.count_vote(edit state, swap.reader, cast, now))
-  prove (before is :replied(_)) == (after is :replied(_))
   proof_only(identical(before, after))
 }

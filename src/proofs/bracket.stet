@@ -113,7 +113,11 @@ proof fn order_grows(before: Field, after: Field, from: Int, to: Int) {
     middle = from + (to - from) / 2
     order_grows(before, after, from, middle)
     order_grows(before, after, middle, to)
+
+    // So each meeting has its lower number on the left.
     order_is_within(before, from, middle)
+
+    // And its higher number on the right.
     order_is_within(before, middle, to)
     merged_grows(
       before,
@@ -164,10 +168,7 @@ proof fn same_running(one: Field, other: Field, numbers: [Int]) {
   require one.has_facts_of(other)
   claim one.running(numbers) == other.running(numbers)
 
-  if numbers.size > 0 {
-    same_running(one, other, numbers[..numbers.size - 1])
-    prove numbers == numbers[..numbers.size - 1] + [numbers[numbers.size - 1]]
-  }
+  if numbers.size > 0 { same_running(one, other, numbers[..numbers.size - 1]) }
 }
 
 proof fn running_without(before: Field, after: Field, number: Int, numbers: [Int]) {
@@ -176,6 +177,5 @@ proof fn running_without(before: Field, after: Field, number: Int, numbers: [Int
 
   if numbers.size > 0 {
     running_without(before, after, number, numbers[..numbers.size - 1])
-    prove numbers == numbers[..numbers.size - 1] + [numbers[numbers.size - 1]]
   }
 }
