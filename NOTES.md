@@ -22,9 +22,10 @@
 2. Nobody votes twice on a pair.
 3. A match closes as soon as one side holds a majority of the full panel, and no sooner.
 4. Withdrawing an application preserves every settled comparison between the others.
-5. Nobody is asked for a comparison that the shortlist doesn't need.
+5. Nobody is asked for a comparison that the shortlist doesn't need, and each that it needs is open.
 6. The shortlist follows from the comparisons: no application is passed over for one that the readers
-   found weaker, and none is listed twice or after it has withdrawn.
+   found weaker, and none is listed twice or after it has withdrawn. A vote counts for the side that
+   its reader named.
 7. A vote that was acknowledged is never lost, unless a conflict strikes it out.
 8. Nothing that a reader is sent shows which side is ahead in an open match. While they hold a
    pair, nothing that they're sent depends on how the others voted on it.

@@ -68,11 +68,14 @@ title or a name has up to 200 characters, and a summary up to 20,000.
 
 ## What's proved, and what's only tested
 
-Proved for every route, taking the store library's word for its tables:
+The proofs take the store library's word for its tables, and cover the calls that don't panic. They
+stop at the record that a reply is made from, so signing in, the JSON and saving to disk are only
+tested.
+
+Proved for every route:
 - No reader ever has a vote on, or holds, a pair with an application that they have a conflict with.
 - A reader has at most one vote on a pair, and can only cast it themselves, while they hold the pair.
   Only a conflict removes it, and a conflict is never taken back.
-- A vote counts for the application that its request named the winner, and changes no other vote.
 - A match has a winner exactly when one side has more than half of the round's panel, and the vote
   that makes that majority closes it. No more readers hold a pair than the fewest votes that could
   settle it.
@@ -80,38 +83,46 @@ Proved for every route, taking the store library's word for its tables:
 - After every change, the open matches are exactly those that the bracket asks for, given the stored
   votes. None has a withdrawn side, and nobody holds a pair that isn't open.
 
+Proved of counting a vote:
+- It's accepted exactly when the reader holds that pair. It counts for the application that the
+  request named the winner, and changes no other vote.
+
 Proved of the shortlist, for any stored votes and withdrawals:
 - It lists each match that has a majority once, with its winner and its counts of votes, and no other.
-- It says `finished` exactly when the round has started and has no open match.
-- If some ranking agrees with every settled comparison, the places are in that order, and nobody
-  who's still in the running and has no place ranks above someone who has.
+- Its places are the bracket's, for those majorities. If some ranking agrees with all of them, the
+  places are in that order, and nobody who's still in the running and has no place ranks above someone
+  who has.
 - Nobody is listed twice, or after withdrawing.
+- It says `finished` exactly when the round has started and has no open match.
+
+Proved of the bracket, for any settled comparisons and withdrawals:
 - It asks for no match that's settled or has a withdrawn side, and for none once the shortlist is
   full. It asks for one until then, unless everyone who's left has a place.
-- It only asks for a match between the leaders of two halves of the bracket. Each has beaten,
-  directly or through others, everyone in its half who's still waiting for a place.
+- It only pairs the leaders of two halves of the bracket, or of a part of it. Each has beaten, directly
+  or through others, everyone in its half who's still waiting for a place.
 - A withdrawal leaves everyone else's places in their order. If the shortlist was finished and the
   application wasn't on it, the shortlist stays as it was and no match is asked for.
 
-Proved of the choice of a reader's next pair:
+Proved of choosing a reader's next pair (handing it over, and noting what they know, are only tested):
 - It's open, has a free seat, and is one that they may judge.
-- If there's such a pair of which they know one, or whose head start is over, they aren't told to
-  wait, or given one that they know less of.
+- If there's such a pair of which they know one, or whose head start is over, a pair is chosen, and
+  never one that they know less of.
 
 Proved of a reader's three routes (src/privacy.stet):
-- While they hold a pair, no reply or refusal depends on how anyone else voted on it.
+- While they hold a pair, no reply or refusal depends on how anyone else voted on it. That trusts each
+  handler to send what it's given. It doesn't cover how long a reply takes, losing a hold that has
+  lapsed, or what they're handed after they vote.
+
+Checked by the store at every change, and not proved:
+- A reader holds only one pair, only in their own round, and only while they have a token.
 
 Only tested:
-- What the other replies say. Random rounds are compared with a slow model at each step
-  (src/model.tests).
+- The seats that are kept during a head start, which of two equally familiar pairs comes first, whose
+  lapsed hold goes first, revoked readers, and the list of matches with its `short_of_readers`. Random
+  rounds are compared at each step with a slow model, which says exactly which pair each reader is
+  handed (src/model.tests).
 - That a whole round takes no more matches than a knockout needs.
-- Favoring readers who know one of the pair, the seats that are kept for them, holds that lapse,
-  revoked readers and `short_of_readers`. The model says exactly which pair each reader is handed,
-  and what the list of matches shows.
-- Who may call which route.
-- That no reader can tell which side is ahead in an open match (src/privacy.tests).
+- That a reader who doesn't hold a pair can't tell which side is ahead in it (src/privacy.tests).
+- Who may call which route, that other valid requests are accepted, and what the other replies say.
 - That an acknowledged vote survives crashes, disk faults and calls that overlap.
 - The largest rounds, on the built server (test/large_round.py and slow/largest_rounds.sh).
-
-Checked by the store at every change, and not proved: a reader holds only one pair, only in their own
-round, and only while they have a token.
