@@ -1,4 +1,4 @@
-import server/scenarios { move_clock }
+import server/scenarios { count_writes_containing, move_clock }
 import ./scenes { admin, new_contest, new_reader, with_server }
 
 with scenarios
@@ -69,6 +69,33 @@ test "a reader is told when their two days end" {
     expect held_until.starts_with("2027-03-03T11:00:")
     move_clock(2h)
     expect ann.post("/next", "").text_at("held_until") == held_until
+  })
+}
+
+test "a reader who repeats an idempotency key isn't shown a pair that was taken back" {
+  with_server(() => {
+    contest = new_contest(applications: 4, readers: 1)
+    contest.start()
+    ann = contest.readers[0]
+    retrying = ann.client.with_header("idempotency-key", "first")
+    expect retrying.post("/next", "").int_at("pair.0.number") == 1
+
+    contest.add_conflict(1, ann)
+    expect retrying.post("/next", "").int_at("pair.0.number") == 3
+  })
+}
+
+test "asking for a pair stores no copy of its summaries" {
+  with_server(() => {
+    contest = new_contest(applications: 2, readers: 1)
+    contest.start()
+    copies = count_writes_containing("Plan 1")
+    for key in ["first", "second"] {
+      reply = contest.readers[0].client.with_header("idempotency-key", key).post("/next", "")
+      expect reply.text_at("pair.0.summary") == "Plan 1"
+    }
+
+    expect count_writes_containing("Plan 1") == copies
   })
 }
 
