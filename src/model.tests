@@ -140,7 +140,13 @@ fn Model.ask(edit self, contest: Contest, reader: Int) {
     @holds.push(Hold { reader, pair, handed_at: @now })
   }
 
-  reply = contest.readers[reader].client.post("/next", "")
+  // The reply says how things stand now, whether the client's key is new, used or left out.
+  var client = contest.readers[reader].client
+  if @now % 3 > 0 {
+    client = client.with_header("idempotency-key", "ask {@now % 3}")
+  }
+
+  reply = client.post("/next", "")
   if @revoked.has(reader) {
     expect reply.status() == 401
   } else if @held_by(reader) is some(pair) {
