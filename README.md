@@ -40,7 +40,8 @@ Two readers are a majority of the usual panel of three, so the last call prints 
 ## Routes
 
 Callers send a bearer token. A refusal is `{"error": code, "message": text}`. A list that has a `next`
-goes on at `?from=NEXT`. `GET /healthz` is open to anyone.
+goes on at `?from=NEXT`. `GET /healthz` is open to anyone. A write that repeats an `idempotency-key`
+header within a day isn't done again, except for `POST /next`, which ignores that header.
 
 | The administrator | |
 |-|-|

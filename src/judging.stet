@@ -3,6 +3,7 @@
 // put any new logic there.
 import json { Json }
 import server/http { Request, Response, SignedIn }
+import server/rules
 import server/verbs { Verbs }
 import ./access
 import ./ballot { hold_time }
@@ -30,8 +31,10 @@ pub data Next is Json {
   held_until: Moment? = none,
 }
 
+// Asking is safe to repeat without a key, and a stored reply could show a pair that has since been
+// taken back.
 fn next(caller: SignedIn<Text>, request: Request) -> Response {
-  database.write(request, caller, (state, tx) => {
+  database.write(request, rules.caller(caller).ignore_idempotency_key(), (state, tx) => {
     http.json_of(200, next_for(edit state, tx.user_id, tx.now))
   })
 }

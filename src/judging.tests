@@ -72,6 +72,22 @@ test "a reader is told when their two days end" {
   })
 }
 
+test "a vote that's repeated under its idempotency key is acknowledged again, and counts once" {
+  with_server(() => {
+    contest = new_contest(applications: 2, readers: 1)
+    contest.start()
+    ann = contest.readers[0]
+    expect ann.next() == (1, 2)
+
+    retrying = ann.client.with_header("idempotency-key", "first")
+    for _ in 0..2 {
+      expect retrying.post("/votes", `{"winner":1,"loser":2}`).status() == 204
+    }
+
+    expect admin().get("{contest.path}/matches").int_at("matches.0.pair.0.voters.size") == 1
+  })
+}
+
 test "a reader who repeats an idempotency key isn't shown a pair that was taken back" {
   with_server(() => {
     contest = new_contest(applications: 4, readers: 1)

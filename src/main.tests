@@ -59,6 +59,24 @@ test "a vote that races with its token's revocation counts only if it's acknowle
   })
 }
 
+test "a reader whose request for a pair races with their token's revocation holds none" {
+  with_server(() => {
+    contest = new_contest(applications: 2, readers: 2, panel: 1)
+    [ann, bo] = contest.readers else panic("two readers")
+    contest.start()
+
+    (reply, _) = simulate(only: [], () => {
+      tasks.all(
+        () => ann.client.post("/next", ""),
+        () => admin().delete("{contest.path}/readers/{ann.id}/token"),
+      )
+    })
+
+    expect reply.status() == 401 or reply.text_at("status") == "compare"
+    expect bo.next() == (1, 2)
+  })
+}
+
 test "whatever fails, an acknowledged vote is kept and a retry doesn't count twice" {
   with_server(() => {
     contest = new_contest(applications: 3, readers: 2)
