@@ -61,6 +61,7 @@ spec fn is_entitled(state: State, key: BallotKey, reader: Str, now: Moment) -> B
 
 // Of the matches that the reader may have, returns the first of those that they know the most of.
 fn choose(state: State, round: Str, reader: Str, now: Moment) -> Pair? {
+  claim succeeds == (state.rounds.row(round) is not none)
   claim if succeeds and result is some(chosen) { not state.has_conflict(round, chosen, reader) }
   claim if succeeds and result is some(chosen) { has_seat_for(state, (round, chosen), reader, now) }
 
@@ -122,7 +123,8 @@ fn familiar_readers(state: State, round: Str, pair: Pair, ballot: Ballot) -> Int
     for row in state.readings.all().under((round, number)) { familiar.add(row.key().2) }
   }
 
-  familiar.count(
-    id => state.reader(round, id).is_active() and may_join(state, round, pair, ballot, id)
-  )
+  familiar.count(id => {
+    reader = state.readers.get(id) else panic("a reader is never removed")
+    reader.is_active() and may_join(state, round, pair, ballot, id)
+  })
 }

@@ -19,8 +19,7 @@ pub fn add_routes(edit router: http.Router<Text>) {
 pub data Proposal is Json { number: Int, title: Text, summary: Text }
 
 fn proposal(state: State, round: Str, number: Int) -> Proposal {
-  title = state.application(round, number).title
-  Proposal { number, title, summary: state.summary(round, number) }
+  Proposal { number, title: state.title(round, number), summary: state.summary(round, number) }
 }
 
 pub type NextStatus = compare | wait | not_started | finished

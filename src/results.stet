@@ -27,6 +27,8 @@ fn shortlist(_: Admin, request: Request, round: Str) -> Shortlist {
 }
 
 fn shortlist_of(state: State, round: Str) -> Shortlist {
+  claim succeeds == (state.rounds.row(round) is not none)
+
   // The places follow from the stored votes.
   claim if succeeds {
     state.has_places(round, result.places.map(place => place.number))
@@ -53,7 +55,7 @@ fn shortlist_of(state: State, round: Str) -> Shortlist {
   for index, number in ranked {
     invariant places.map(place => place.number) == ranked[..index]
 
-    places.push(Place { place: index + 1, number, title: state.application(round, number).title })
+    places.push(Place { place: index + 1, number, title: state.title(round, number) })
   }
 
   Shortlist {

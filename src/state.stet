@@ -106,6 +106,12 @@ pub fn State.application(self, round: Str, number: Int) -> Application {
   error.found(@applications.get((round, number)))
 }
 
+// These two are for a number that came from the bracket or has been looked up, and not from a
+// caller.
+pub fn State.title(self, round: Str, number: Int) -> Title {
+  @applications.get((round, number))?.title else panic("an application is never removed")
+}
+
 pub fn State.summary(self, round: Str, number: Int) -> Summary {
   @summaries.get((round, number)) else panic("every application has a summary")
 }

@@ -170,6 +170,7 @@ pub spec fn is_status_of(state: State, round: Str, status: Status) -> Bool {
 }
 
 pub fn status(state: State, round: Str) -> Status {
+  claim succeeds == (state.rounds.row(round) is not none)
   claim if succeeds { is_status_of(state, round, result) }
 
   if not state.round(round).has_started { return :not_started }
