@@ -89,6 +89,7 @@ Proved of counting a vote:
   request named the winner, and changes no other vote.
 
 Proved of the shortlist, for any stored votes and withdrawals:
+- Every round has one.
 - It lists each match that has a majority once, with its winner and its counts of votes, and no other.
 - Its places are the bracket's, for those majorities. If some ranking agrees with all of them, the
   places are in that order, and nobody who's still in the running and has no place ranks above someone
@@ -104,10 +105,12 @@ Proved of the bracket, for any settled comparisons and withdrawals:
 - A withdrawal leaves everyone else's places in their order. If the shortlist was finished and the
   application wasn't on it, the shortlist stays as it was and no match is asked for.
 
-Proved of choosing a reader's next pair (handing it over, and noting what they know, are only tested):
-- It's open, has a free seat, and is one that they may judge.
-- If there's such a pair of which they know one, or whose head start is over, a pair is chosen, and
-  never one that they know less of.
+Proved of a reader's next pair (noting what they know is only tested):
+- A new one is open, has a free seat, and is one that they may judge.
+- If they hold none, and there's such a pair of which they know one, or whose head start is over, they're
+  handed a pair, and never one that they know less of.
+- Handing it over takes no pair from a reader who has had it for less than 48 hours.
+- The reply shows just the two applications of a pair that they hold, each with its own title and summary.
 
 Proved of a reader's three routes (src/privacy.stet):
 - While they hold a pair, no reply or refusal depends on how anyone else voted on it. That trusts each

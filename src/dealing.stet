@@ -15,6 +15,35 @@ pub fn next_pair(edit state: State, round: Str, reader: Str, now: Moment) -> Hol
     }
   }
 
+  // A reader who holds none is handed one if they're entitled to any, and it's noted as theirs.
+  claim if (old state).holds_nothing(reader) {
+    every key: BallotKey {
+      if key.0 == round and is_entitled(old state, key, reader, now) {
+        succeeds
+          and result is some(hold)
+          and how_many_known(old state, (round, hold.pair), reader)
+            >= how_many_known(old state, key, reader)
+      }
+    }
+  }
+
+  claim if (old state).holds_nothing(reader) and succeeds and result is some(hold) {
+    has_seat_for(old state, (round, hold.pair), reader, now)
+      and state.holds((round, hold.pair), reader)
+      and hold.handed_at == now
+  }
+
+  // Nobody loses a pair within two days of being handed it.
+  claim every key: BallotKey {
+    every other: Text {
+      if (old state).ballots.row(key) is some(held)
+          and held.holders.get(other) is some(handed_at)
+          and now - handed_at < 48h {
+        state.holds(key, other)
+      }
+    }
+  }
+
   if state.ballots.find(it => it.holder, reader) is some(((_, pair), ballot)) {
     return Hold { pair, handed_at: ballot.holders[reader] }
   }
@@ -52,7 +81,7 @@ spec fn how_many_known(state: State, key: BallotKey, reader: Str) -> Int {
 }
 
 // There's a seat for the reader, and either they know one of the pair or its head start is over.
-spec fn is_entitled(state: State, key: BallotKey, reader: Str, now: Moment) -> Bool {
+pub spec fn is_entitled(state: State, key: BallotKey, reader: Str, now: Moment) -> Bool {
   rules = state.rounds.row(key.0) else return false
   opened = state.ballots.row(key)?.open_since else return false
   has_seat_for(state, key, reader, now)

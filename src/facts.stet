@@ -13,6 +13,10 @@ pub spec fn State.holds(self, key: BallotKey, reader: Str) -> Bool {
   @ballots.row(key) is some(ballot) and ballot.holders.has(reader)
 }
 
+pub spec fn State.holds_nothing(self, reader: Str) -> Bool {
+  every key: BallotKey { not @holds(key, reader) }
+}
+
 // The key is that of the match between these two, in either order.
 pub spec fn is_match(key: BallotKey, round: Str, one: Int, other: Int) -> Bool {
   key.0 == round and key.1.low == min(one, other) and key.1.high == max(one, other)

@@ -8,7 +8,7 @@ import server/verbs { Verbs }
 import ./access
 import ./ballot { hold_time }
 import ./dealing
-import ./state { database, State }
+import ./state { BallotKey, database, State }
 import ./tournament
 
 pub fn add_routes(edit router: http.Router<Text>) {
@@ -39,6 +39,30 @@ fn next(caller: SignedIn<Text>, request: Request) -> Response {
 }
 
 pub fn next_for(edit state: State, reader: Str, now: Moment) -> Next {
+  // They're shown a pair whenever they hold one or are entitled to one.
+  claim if state.readers.row(reader) is some(asker) {
+    every key: BallotKey {
+      if (old state).holds(key, reader)
+          or (key.0 == asker.round and dealing.is_entitled(old state, key, reader, now)) {
+        succeeds and result.status is :compare and result.pair is not none
+      }
+    }
+  }
+
+  // They're shown no application but the two of a pair that they hold.
+  claim if succeeds and result.pair is some(shown) {
+    shown.size == 2 and any key: BallotKey {
+      state.holds(key, reader) and shown[0].number == key.1.low and shown[1].number == key.1.high
+    }
+  }
+
+  claim if succeeds and result.pair is some(shown) {
+    state.readers.row(reader) is some(asker) and every one in shown {
+      state.applications.row((asker.round, one.number))?.title == one.title
+        and state.summaries.row((asker.round, one.number)) == one.summary
+    }
+  }
+
   round = access.signed_in_reader(state, reader).round
   hold = dealing.next_pair(edit state, round, reader, now)
     else return Next { status: why_no_pair(tournament.status(state, round)) }
