@@ -103,3 +103,42 @@ test "a decided place only moves up, and a match that's asked for stays needed" 
     expect still_needed.all(pair => after.needed.has(pair))
   }
 }
+
+// Everyone from whom a chain of settled wins leads to `number`.
+fn Field.known_betters(self, number: Int) -> Set<Int> {
+  var betters = Set<Int>(), waiting: List<Int> = [number]
+  while waiting.pop() is some(beaten) {
+    for (winner, loser) in @wins {
+      if loser == beaten and not betters.has(winner) {
+        betters.add(winner)
+        waiting.push(winner)
+      }
+    }
+  }
+
+  betters
+}
+
+// The claims take "needed" from the bracket itself, so this says it without one. No result is
+// struck out here. For what happens then, see conflicts.tests.
+test "no match is asked for if its result follows from the others, or a side is out of reach" (
+  size: FieldSize,
+  length: FieldSize,
+  seed: Int,
+) {
+  var field = new_field(size), rng = random.new(seed)
+  loop {
+    pair = rng.choice(shortlist(field, length).needed) else break
+    for (number, opponent) in [(pair.low, pair.high), (pair.high, pair.low)] {
+      betters = field.known_betters(number)
+      expect not betters.has(opponent)
+      expect betters.count(better => not field.withdrawn.has(better)) < length
+    }
+
+    if rng.below(8) == 0 {
+      field.withdraw(rng.below(size) + 1)
+    } else {
+      field.settle(pair, rng.below(2) == 0)
+    }
+  }
+}

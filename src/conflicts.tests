@@ -90,3 +90,21 @@ test "striking out a vote for the loser leaves the match settled" {
     expect contest.shortlist().int_at("comparisons.0.votes_against") == 0
   })
 }
+
+// NOTES.md asks the owner about this.
+test "a match that's struck out is played again even if others imply its result, and may make a circle" {
+  with_server(() => {
+    contest = new_contest(applications: 3, readers: 2, length: 2, panel: 1, head_start: 0)
+    [ann, bo] = contest.readers else panic("two readers")
+    contest.start()
+    ann.judge(2, 3)
+    bo.judge(2, 1)
+    bo.judge(1, 3)
+    expect contest.places() == [2, 1]
+
+    contest.add_conflict(3, ann)
+    bo.judge(3, 2)
+    expect contest.places() == [1, 3]
+    expect contest.shortlist().contains(`"winner":2,"loser":1`)
+  })
+}
