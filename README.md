@@ -125,7 +125,8 @@ Only tested:
   lapsed hold goes first, revoked readers, and the list of matches with its `short_of_readers`. Random
   rounds are compared at each step with a slow model, which says exactly which pair each reader is
   handed (src/model.tests).
-- That a whole round takes no more matches than a knockout needs.
+- That a whole round takes no more matches than a knockout needs, and none whose result follows from
+  the others. Neither holds once a late conflict has struck out a majority (NOTES.md).
 - That a reader who doesn't hold a pair can't tell which side is ahead in it (src/privacy.tests).
 - Who may call which route, that other valid requests are accepted, and what the other replies say.
 - That an acknowledged vote survives crashes, disk faults and calls that overlap.
