@@ -91,7 +91,6 @@ test "striking out a vote for the loser leaves the match settled" {
   })
 }
 
-// NOTES.md asks the owner about this.
 test "a match that's struck out is played again even if others imply its result, and may make a circle" {
   with_server(() => {
     contest = new_contest(applications: 3, readers: 2, length: 2, panel: 1, head_start: 0)
