@@ -4,7 +4,7 @@ import server/http { Request, Response }
 import server/verbs { Verbs }
 import ./access { Admin }
 import ./ballot { Ballot }
-import ./state { BallotKey, database, State }
+import ./state { Author, BallotKey, Conflict, database, Reason, State }
 import ./tournament
 
 pub fn add_routes(edit router: http.Router<Text>) {
@@ -15,21 +15,31 @@ fn enter(admin: Admin, request: Request, round: Str, number: Int, reader: Str) -
   database.write(request, admin, (state, tx) => {
     _ = state.application(round, number)
     _ = state.reader(round, reader)
-    if not state.conflicts.has((round, number, reader)) {
-      state.conflicts.insert((round, number, reader), tx.now)
-      if strike_out(edit state, round, number, reader) {
-        tournament.advance(edit state, round, tx.now)
-      }
-    }
-
+    entry = Entry { id: tx.new_id(), by: :administrator, reason: "", at: tx.now }
+    record(edit state, round, number, reader, entry)
     http.empty(204)
   })
 }
 
-// Takes the reader out of each of this application's matches. Returns whether they were in any.
-fn strike_out(edit state: State, round: Str, number: Int, reader: Str) -> Bool {
+pub data Entry { id: Text, by: Author, reason: Reason, at: Moment }
+
+// A conflict that's already there is left as it is.
+fn record(edit state: State, round: Str, number: Int, reader: Str, entry: Entry) {
+  if state.conflicts.has((round, number, reader)) { return }
+
+  Entry { id, by, reason, at } = entry
+  lost = strike_out(edit state, round, number, reader)
+  conflict = Conflict { id, by, reason, at, struck_votes: lost is :votes }
+  state.conflicts.insert((round, number, reader), conflict)
+  if lost is not :nothing { tournament.advance(edit state, round, at) }
+}
+
+type Lost = nothing | only_a_seat | votes
+
+// Takes the reader out of each of this application's matches. Returns what they lost.
+fn strike_out(edit state: State, round: Str, number: Int, reader: Str) -> Lost {
   claim identical(state, State { ..old state, ballots: state.ballots })
-  claim result or identical(state, old state)
+  claim result is not :nothing or identical(state, old state)
   claim every key: BallotKey {
     if key.0 == round and key.1.has(number) {
       is_struck((old state).ballots.row(key), state.ballots.row(key), reader)
@@ -39,9 +49,9 @@ fn strike_out(edit state: State, round: Str, number: Int, reader: Str) -> Bool {
   }
 
   keys = state.ballots.keys_in(:under(round))
-  var was_involved = false
+  var lost = Lost.nothing
   for done, key in keys {
-    invariant was_involved or identical(state, old state)
+    invariant lost is not :nothing or identical(state, old state)
     invariant every other: BallotKey {
       if keys[..done].has(other) and other.1.has(number) {
         is_struck((old state).ballots.row(other), state.ballots.row(other), reader)
@@ -55,12 +65,12 @@ fn strike_out(edit state: State, round: Str, number: Int, reader: Str) -> Bool {
     var ballot = state.ballots.get(key) else panic("the key was just listed")
     if not ballot.involves(reader) { continue }
 
+    lost = if lost is :votes or ballot.has_vote_by(reader) { :votes } else { :only_a_seat }
     ballot.strike(reader)
     state.ballots.put(key, ballot)
-    was_involved = true
   }
 
-  was_involved
+  lost
 }
 
 // The reader is out of the match, and everyone else is in it as they were.

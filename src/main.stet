@@ -11,9 +11,11 @@ import ./access
 import ./applications
 import ./conflicts
 import ./judging
+import ./old_conflicts
 import ./privacy
 import ./progress
 import ./readers
+import ./recusals
 import ./results
 import ./rounds
 import ./state { database }
@@ -23,6 +25,7 @@ fn add_routes(edit router: http.Router<Text>) {
   applications.add_routes(edit router)
   readers.add_routes(edit router)
   conflicts.add_routes(edit router)
+  recusals.add_routes(edit router)
   judging.add_routes(edit router)
   progress.add_routes(edit router)
   results.add_routes(edit router)
@@ -43,6 +46,7 @@ pub fn main() {
   // Check the settings first, since opening the data may upgrade it, and that can't be undone.
   http_config.validate(host)
   with saved_state.Store = database.open() {
+    old_conflicts.complete()
     cores.each(config.core_count(port), _ => {
       http.serve(
         host,

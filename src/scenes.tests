@@ -5,8 +5,10 @@ import ./main
 
 const admin_token = "an-admin-token-for-the-tests"
 
-pub fn with_server(scene: fn()) {
-  scenarios.run(main.main, settings: ["ADMIN_TOKEN={admin_token}"], scene)
+pub fn with_server(scene: fn()) { with_files([], scene) }
+
+pub fn with_files(files: [(Str, [u8])], scene: fn()) {
+  scenarios.run(main.main, settings: ["ADMIN_TOKEN={admin_token}"], files: files, scene)
 }
 
 pub fn admin() -> TestClient {
@@ -75,6 +77,23 @@ pub fn Contest.start(self) { expect admin().post("{@path}/start", "").status() =
 
 pub fn Contest.add_conflict(self, number: Int, reader: Volunteer) {
   expect admin().put("{@path}/applications/{number}/conflicts/{reader.id}", "").status() == 204
+}
+
+pub data Recusal is json.Json {
+  kind: Text,
+  reader: Text,
+  name: Text,
+  applications: List<Int>,
+  by: Text,
+  reason: Text,
+  struck_votes: Bool,
+}
+
+data Register is json.Json { recusals: List<Recusal> }
+
+// The first page.
+pub fn Contest.register(self) -> List<Recusal> {
+  json.decode<Register>(admin().get("{@path}/recusals").body).recusals
 }
 
 pub fn Contest.withdraw(self, number: Int) {

@@ -61,6 +61,35 @@ pub ReaderIndexes is store.Indexes<Text, Reader> {
   }
 }
 
+pub type Reason = Text where it.char_count() <= 200, "must have at most 200 characters"
+pub type Author = reader | administrator
+
+pub type ConflictKey = (Text, Int, Text)  // a round, an application and a reader
+
+pub data Conflict {
+  id: Text,  // Its place in the register, since later ids sort after earlier ones.
+  by: Author,
+  reason: Reason,
+  at: Moment,
+  struck_votes: Bool,
+}
+
+// Only the time used to be stored. Such a row has no id until `old_conflicts.complete` has run.
+pub Conflict is store.Row {
+  version = 2
+  fn upgrade(take at: Moment) -> Conflict {
+    Conflict { id: "", by: :administrator, reason: "", at, struck_votes: false }
+  }
+}
+
+pub data ConflictIndexes { register: store.Index<(Text, Text)> }
+
+pub ConflictIndexes is store.Indexes<ConflictKey, Conflict> {
+  fn add_keys(edit self, key: ConflictKey, conflict: Conflict) {
+    @register.add((key.0, conflict.id))
+  }
+}
+
 pub type BallotKey = (Text, Pair)  // a round's id, and the two that meet
 
 pub data BallotIndexes { open: store.Index<Text>, holder: store.Index<Text> }
@@ -87,11 +116,11 @@ pub type State {
   // These are long, so they're kept apart from the rows that are read together.
   pub summaries: store.Table<ApplicationKey, Summary> = store.Table(),
   pub readers: store.Table<Text, Reader, store.InMemory, ReaderIndexes> = store.Table(),
+  pub conflicts: store.Table<ConflictKey, Conflict, store.InMemory, ConflictIndexes> =
+    store.Table(),
 
-  // By round, application and reader, with when each was entered.
-  pub conflicts: store.Table<(Text, Int, Text), Moment> = store.Table(),
-
-  // The same, for each application that a reader knows, with when they last voted on it.
+  // By round, application and reader, for each that a reader knows, with when they last voted on
+  // it.
   pub readings: store.Table<(Text, Int, Text), Moment> = store.Table(),
   pub ballots: store.Table<BallotKey, Ballot, store.InMemory, BallotIndexes> = store.Table(),
 }
@@ -149,15 +178,16 @@ pub State is saved_state.Stored {
       no_conflicted_judge,
     )
 
-    is_struck_out = conflicts.all_changes(before.conflicts, ((round, number, reader), _, _) => {
-      not ballots.all()
-        .under(round)
-        .any(row => row.key().1.has(number) and row.value().involves(reader))
+    is_struck_out = conflicts.all_changes(before.conflicts, ((round, number, reader), was, _) => {
+      was is not none
+        or not ballots.all()
+          .under(round)
+          .any(row => row.key().1.has(number) and row.value().involves(reader))
     })
 
     tx.guard_rule("a new conflict strikes out the reader's votes", is_struck_out)
 
-    conflicts_stay = conflicts.all_old_rows(before.conflicts, _ => false)
+    conflicts_stay = conflicts.all_changes(before.conflicts, (_, _, new) => new is not none)
     kept_conflicts_stay = tx.keeps_rule("a conflict is never taken back", conflicts_stay)
     proved require kept_conflicts_stay
 

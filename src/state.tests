@@ -4,6 +4,10 @@
 const now = Moment.epoch()
 const key: BallotKey = ("spring", Pair { low: 1, high: 2 })
 
+fn conflict(struck_votes: Bool = false) -> Conflict {
+  Conflict { id: "1", by: :administrator, reason: "", at: now, struck_votes }
+}
+
 // Ann has voted for application 1, Bo holds the pair, Cy has a conflict with 2, and 3 has
 // withdrawn.
 fn midway() -> State {
@@ -15,7 +19,7 @@ fn midway() -> State {
     state.readers.put(id, Reader { round: "spring", name: id, token_hash: id })
   }
 
-  state.conflicts.put(("spring", 2, "cy"), now)
+  state.conflicts.put(("spring", 2, "cy"), conflict())
   ballot.open(now)
   for reader in ["ann", "bo"] { ballot.hand_to(reader, now) }
   ballot.vote("ann", :low)
@@ -49,11 +53,11 @@ test "nobody judges an application that they have a conflict with" {
 
 test "a new conflict strikes out the reader's votes" {
   (reader, number) = (each("ann", "bo"), each(1, 2))
-  expect broken_by("", state => state.conflicts.put(("spring", number, reader), now))
+  expect broken_by("", state => state.conflicts.put(("spring", number, reader), conflict()))
     .starts_with("a new conflict")
 
   expect broken_by("", state => {
-    state.conflicts.put(("spring", number, reader), now)
+    state.conflicts.put(("spring", number, reader), conflict())
     _ = state.ballots.update(key, ballot => ballot.strike(reader))
   }) == ""
 }

@@ -1,0 +1,56 @@
+// test/old_data is a store that was written by the last release that had no register. It has two
+// rounds, each with four applications and the readers Ann, Bo and Cy.
+// - Spring: Cy's conflict with 3 was entered, Ann voted 1 over 2, and her conflict with 1 was
+//   entered.
+// - Fall: Ann voted 1 over 2, and her conflicts with 2 and then 1 were entered. Bo was handed 1 and
+//   2, and his conflict with 1 was entered.
+import server/scenarios { kill, start }
+import ./scenes { Contest, admin, new_reader, with_files }
+
+with scenarios
+
+const state_0: [u8] = embed "../test/old_data/state.0"
+const state_1: [u8] = embed "../test/old_data/state.1"
+const state_end: [u8] = embed "../test/old_data/state.end"
+
+fn with_old_data(scene: fn()) {
+  with_files(
+    [("data/state.0", state_0), ("data/state.1", state_1), ("data/state.end", state_end)],
+    scene,
+  )
+}
+
+fn old_round(index: Int) -> Contest {
+  Contest { path: "/rounds/{admin().get("/rounds").text_at("rounds.{index}.id")}", readers: [] }
+}
+
+fn in_brief(contest: Contest) -> List<Text> {
+  contest.register().map(one => "{one.name} {one.applications} {one.by} {one.struck_votes}")
+}
+
+test "old conflicts are in the register in their order, before any new one" {
+  with_old_data(() => {
+    spring = old_round(0)
+    spring.add_conflict(2, new_reader(spring.path, "Di"))
+    for _ in 0..2 {
+      expect in_brief(spring) == [
+        "Cy [3] administrator false",
+        "Ann [1] administrator true",
+        "Di [2] administrator false",
+      ]
+      expect admin()
+        .get("{spring.path}/recusals")
+        .text_at("recusals.0.at")
+        .starts_with("2027-01-07")
+      kill()
+      start([])
+    }
+  })
+}
+
+test "an old conflict struck out no vote that was already gone, or that was never cast" {
+  with_old_data(() => {
+    expect in_brief(old_round(1))
+      == ["Ann [2] administrator true", "Ann [1] administrator false", "Bo [1] administrator false"]
+  })
+}

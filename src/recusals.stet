@@ -1,0 +1,63 @@
+// The administrator's register of the conflicts that stand.
+import json { Json }
+import server/http { Request }
+import server/verbs { Verbs }
+import ./access { Admin }
+import ./state { Author, database, State }
+
+pub fn add_routes(edit router: http.Router<Text>) {
+  router.read("GET /rounds/:round/recusals", list)
+}
+
+const page_size = 200
+
+type Kind = conflict
+
+data Recusal is Json {
+  kind: Kind,
+  reader: Text,
+  name: Text,
+  applications: List<Int>,
+  by: Author,
+  reason: Text,
+  at: Moment,
+  struck_votes: Bool,
+}
+
+// The cursor is the id of a page's first entry.
+data Wanted is http.Query { from: Text = "" }
+data Listing is Json { recusals: List<Recusal>, next: Text? }
+
+fn list(_: Admin, request: Request, round: Str, wanted: Wanted) -> Listing {
+  database.read(request, state => {
+    _ = state.round(round)
+    entries = conflicts_from(state, round, wanted.from)
+    Listing {
+      recusals: entries.first_items(page_size).map(((_, recusal)) => recusal),
+      next: entries.get(page_size)?.0,
+    }
+  })
+}
+
+// Enough for a page and the next one's cursor, each with its id.
+fn conflicts_from(state: State, round: Str, from: Str) -> List<(Text, Recusal)> {
+  rows = state.conflicts.all_by(it => it.register).under(round).from((round, from))
+  rows.limit(page_size + 1).to_list().map((((_, number, reader), conflict)) => {
+    recusal = Recusal {
+      kind: :conflict,
+      reader,
+      name: name_of(state, reader),
+      applications: [number],
+      by: conflict.by,
+      reason: conflict.reason,
+      at: conflict.at,
+      struck_votes: conflict.struck_votes,
+    }
+
+    (conflict.id, recusal)
+  })
+}
+
+fn name_of(state: State, reader: Str) -> Text {
+  state.readers.get(reader)?.name else panic("a reader is never removed")
+}
