@@ -1,10 +1,10 @@
-// The administrator's routes for a round's applications.
+// The routes for a round's applications. They're the administrator's, except for a list of titles.
 import error
 import json { Json }
-import server/http { Created, Reply, Request, Response }
+import server/http { Created, Reply, Request, Response, SignedIn }
 import server/verbs { Verbs }
 import ./access { Admin }
-import ./state { Application, database, max_applications, Summary, Title }
+import ./state { Application, database, max_applications, State, Summary, Title }
 import ./tournament
 
 pub fn add_routes(edit router: http.Router<Text>) {
@@ -12,6 +12,7 @@ pub fn add_routes(edit router: http.Router<Text>) {
   router.read("GET /rounds/:round/applications", list)
   router.read("GET /rounds/:round/applications/:number", show)
   router.write("POST /rounds/:round/applications/:number/withdraw", withdraw)
+  router.read("GET /applications", list_titles)
 }
 
 data NewApplication is Json { title: Title, summary: Summary = "" }
@@ -78,4 +79,25 @@ fn withdraw(admin: Admin, request: Request, round: Str, number: Int) -> Response
     tournament.withdraw(edit state, round, number, tx.now)
     http.empty(204)
   })
+}
+
+pub data Titled is Json { number: Int, title: Text, conflict: Bool }
+pub data Titles is Json { applications: List<Titled> }
+
+fn list_titles(caller: SignedIn<Text>, request: Request) -> Titles {
+  database.read(request, state => titles_for(state, caller.id))
+}
+
+// Enough for a reader to find their conflicts.
+pub fn titles_for(state: State, reader: Str) -> Titles {
+  round = access.signed_in_reader(state, reader).round
+  running =
+    state.applications.all().under(round).to_list().filter(((_, row)) => not row.is_withdrawn())
+  Titles {
+    applications: running.map((((_, number), row)) => Titled {
+      number,
+      title: row.title,
+      conflict: state.conflicts.has((round, number, reader)),
+    }),
+  }
 }

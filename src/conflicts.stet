@@ -1,6 +1,8 @@
 // Readers' conflicts of interest. There's no route to remove one: a reader whose vote had been
 // struck out could then vote on the same pair again.
-import server/http { Request, Response }
+import error
+import json { Json }
+import server/http { Request, Response, SignedIn }
 import server/verbs { Verbs }
 import ./access { Admin }
 import ./ballot { Ballot }
@@ -9,6 +11,7 @@ import ./tournament
 
 pub fn add_routes(edit router: http.Router<Text>) {
   router.write("PUT /rounds/:round/applications/:number/conflicts/:reader", enter)
+  router.write("POST /conflicts", declare)
 }
 
 fn enter(admin: Admin, request: Request, round: Str, number: Int, reader: Str) -> Response {
@@ -19,6 +22,27 @@ fn enter(admin: Admin, request: Request, round: Str, number: Int, reader: Str) -
     record(edit state, round, number, reader, entry)
     http.empty(204)
   })
+}
+
+data Declaration is Json { application: Int, reason: Reason = "" }
+
+fn declare(caller: SignedIn<Text>, request: Request, new: Declaration) -> Response {
+  database.write(request, caller, (state, tx) => {
+    entry = Entry { id: tx.new_id(), by: :reader, reason: new.reason, at: tx.now }
+    declare_for(edit state, tx.user_id, new.application, entry)
+    http.empty(204)
+  })
+}
+
+pub fn declare_for(edit state: State, reader: Str, number: Int, entry: Entry) {
+  round = access.signed_in_reader(state, reader).round
+  _ = state.application(round, number)
+  if not state.conflicts.has((round, number, reader))
+      and tournament.status(state, round) is :finished {
+    fail error.conflict("Only the administrator may reopen a result.", code: "round_finished")
+  }
+
+  record(edit state, round, number, reader, entry)
 }
 
 pub data Entry { id: Text, by: Author, reason: Reason, at: Moment }

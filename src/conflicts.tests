@@ -1,5 +1,7 @@
 import server/scenarios
-import ./scenes { admin, by_number, new_contest, new_reader, new_round, with_server }
+import ./scenes {
+  Recusal, admin, by_number, new_contest, new_reader, new_round, refusal, with_server,
+}
 
 with scenarios
 
@@ -105,5 +107,84 @@ test "a match that's struck out is played again even if others imply its result,
     bo.judge(3, 2)
     expect contest.places() == [1, 3]
     expect contest.shortlist().contains(`"winner":2,"loser":1`)
+  })
+}
+
+test "a reader declares a conflict before the start, and only they are shown it" {
+  with_server(() => {
+    contest = new_contest(applications: 4, readers: 3, length: 1, head_start: 0)
+    [ann, bo, _] = contest.readers else panic("three readers")
+    expect ann.declare(2, "My employer").status() == 204 and ann.declare(9).status() == 404
+    expect ann.titles().map(one => (one.number, one.conflict))
+      == [(1, false), (2, true), (3, false), (4, false)]
+    expect bo.titles().map(one => one.conflict) == [false, false, false, false]
+    expect contest.register() == [
+      Recusal {
+        kind: "conflict",
+        reader: ann.id,
+        name: "Reader 0",
+        applications: [2],
+        by: "reader",
+        reason: "My employer",
+        struck_votes: false,
+      },
+    ]
+
+    contest.start()
+    expect ann.next() == (3, 4)
+  })
+}
+
+test "a declared conflict strikes out votes, and leaves the reader an unrelated pair" {
+  with_server(() => {
+    contest = new_contest(applications: 4, readers: 3, length: 1, head_start: 0)
+    [ann, bo, cy] = contest.readers else panic("three readers")
+    contest.start()
+    for reader in [ann, bo] { reader.judge(1, 2) }
+    expect ann.next() == (3, 4) and ann.declare(2).status() == 204
+
+    matches = admin().get("{contest.path}/matches")
+    expect matches.json_at("matches.1.holders") == "[\"{ann.id}\"]"
+    expect matches.text_at("matches.0.status") == "open"
+    expect matches.json_at("matches.0.pair.0.voters") == "[\"{bo.id}\"]"
+    expect cy.next() == (1, 2)
+    expect contest.register().map(one => one.struck_votes) == [true]
+  })
+}
+
+test "only the administrator enters a new conflict once the round is finished" {
+  with_server(() => {
+    contest = new_contest(applications: 2, readers: 3, length: 1, head_start: 0)
+    [ann, bo, cy] = contest.readers else panic("three readers")
+    contest.start()
+    for reader in [ann, bo] { reader.judge(1, 2) }
+    expect refusal(ann.declare(1)) == (409, "round_finished") and ann.declare(3).status() == 404
+    expect contest.places() == [1] and contest.register() == []
+
+    contest.add_conflict(1, ann)
+    expect admin().get(contest.path).text_at("status") == "judging"
+    expect ann.declare(1, "My employer").status() == 204
+    expect contest.register().map(one => "{one.by} '{one.reason}' {one.struck_votes}")
+      == ["administrator '' true"]
+
+    cy.judge(1, 2)
+    expect contest.places() == [1] and ann.declare(1).status() == 204
+  })
+}
+
+test "a reader may declare a conflict with a withdrawn application, and give 200 characters of reason" {
+  with_server(() => {
+    contest = new_contest(applications: 2, readers: 1)
+    ann = contest.readers[0]
+    contest.withdraw(1)
+    expect ann.declare(1, "é".repeat(201)).status() == 400
+    expect ann.declare(1, "é".repeat(200)).status() == 204
+    expect ann.client.get("/applications").body
+      == `{"applications":[{"number":2,"title":"Project 2","conflict":false}]}`
+
+    contest.add_conflict(1, ann)
+    expect contest.register().map(one => (one.by, one.reason)) == [("reader", "é".repeat(200))]
+    expect admin().post("/conflicts", `{"application":1}`).status() == 403
+    expect admin().get("/applications").status() == 403
   })
 }

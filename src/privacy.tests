@@ -32,7 +32,8 @@ test "no reader can tell which side is ahead in an open match" {
 test "a reader who holds a pair can't tell whether the others agree, or that their vote settles it" {
   set_time_limit(120s)
 
-  // What comes after their vote has to depend on whether the match has closed.
+  // What comes after their vote has to depend on whether the match has closed, and the round with
+  // it.
   two_worlds.run(
     with_server,
     worlds => {
@@ -52,6 +53,25 @@ test "a reader who holds a pair can't tell whether the others agree, or that the
       cy.judge(1, 2)
       expect cy.vote(2, 1).status() == 409
     },
-    except: ["POST /next"],
+    except: ["POST /next", "POST /conflicts"],
   )
+}
+
+// No route is left out here, since the scene ends while they still hold the pair.
+test "a reader who holds a pair can't tell whether the others agree, whatever they send" {
+  set_time_limit(120s)
+  two_worlds.run(with_server, worlds => {
+    contest = new_contest(applications: 2, readers: 3, panel: 5)
+    [ann, bo, cy] = contest.readers else panic("three readers")
+    contest.start()
+    ann.judge(1, 2)
+    expect bo.next() == (1, 2) and cy.next() == (1, 2)
+
+    _ = worlds.secretly_either(
+      owner: admin(),
+      outsiders: [cy.client],
+      () => bo.vote(1, 2),
+      () => bo.vote(2, 1),
+    )
+  })
 }

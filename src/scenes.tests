@@ -35,6 +35,9 @@ pub fn new_reader(round: Str, name: Str) -> Volunteer {
   Volunteer { id: created.text_at("id"), client: with_token(name, created) }
 }
 
+// A refusal's status and code.
+pub fn refusal(reply: Reply) -> (Int, Text) { (reply.status(), reply.text_at("error")) }
+
 pub fn Volunteer.next_status(self) -> Text { @client.post("/next", "").text_at("status") }
 
 pub fn Volunteer.next(self) -> (Int, Int)? {
@@ -46,6 +49,19 @@ pub fn Volunteer.next(self) -> (Int, Int)? {
 
 pub fn Volunteer.vote(self, winner: Int, loser: Int) -> Reply {
   @client.post("/votes", json.object().put("winner", winner).put("loser", loser).finish())
+}
+
+pub fn Volunteer.declare(self, number: Int, reason: Str? = none) -> Reply {
+  var body = json.object().put("application", number)
+  if reason is some(text) { body = body.put("reason", text) }
+  @client.post("/conflicts", body.finish())
+}
+
+pub data Titled is json.Json { number: Int, conflict: Bool }
+data Titles is json.Json { applications: List<Titled> }
+
+pub fn Volunteer.titles(self) -> List<Titled> {
+  json.decode<Titles>(@client.get("/applications").body).applications
 }
 
 // Expects to be handed these two, and votes.
