@@ -1,16 +1,17 @@
-// Readers' conflicts of interest. There's no route to remove one: a reader whose vote had been
-// struck out could then vote on the same pair again.
+// Readers' conflicts of interest. One that struck out a vote can't be taken back, since the reader
+// could then vote on the same pair again.
 import error
 import json { Json }
 import server/http { Request, Response, SignedIn }
 import server/verbs { Verbs }
 import ./access { Admin }
 import ./ballot { Ballot }
-import ./state { Author, BallotKey, Conflict, database, Reason, State }
+import ./state { Author, BallotKey, Conflict, ConflictKey, database, Reason, State }
 import ./tournament
 
 pub fn add_routes(edit router: http.Router<Text>) {
   router.write("PUT /rounds/:round/applications/:number/conflicts/:reader", enter)
+  router.write("DELETE /rounds/:round/applications/:number/conflicts/:reader", take_back)
   router.write("POST /conflicts", declare)
 }
 
@@ -22,6 +23,23 @@ fn enter(admin: Admin, request: Request, round: Str, number: Int, reader: Str) -
     record(edit state, round, number, reader, entry)
     http.empty(204)
   })
+}
+
+fn take_back(admin: Admin, request: Request, round: Str, number: Int, reader: Str) -> Response {
+  database.write(request, admin, (state, _) => {
+    _ = state.application(round, number)
+    _ = state.reader(round, reader)
+    remove(edit state, (round, number, reader))
+    http.empty(204)
+  })
+}
+
+fn remove(edit state: State, key: ConflictKey) {
+  if state.conflicts.get(key)?.struck_votes == true {
+    fail error.conflict("This conflict struck out a vote, so it stays.", code: "votes_struck")
+  }
+
+  state.conflicts.remove(key)
 }
 
 data Declaration is Json { application: Int, reason: Reason = "" }

@@ -26,6 +26,7 @@ test "a conflict needs an application and a reader of that round" {
     outsider = new_reader(new_round(), "Zed")
     for (number, id) in [(2, contest.readers[0].id), (1, outsider.id), (1, "nobody")] {
       expect admin().put("{contest.path}/applications/{number}/conflicts/{id}", "").status() == 404
+      expect contest.take_back(number, id).status() == 404
     }
   })
 }
@@ -110,7 +111,7 @@ test "a match that's struck out is played again even if others imply its result,
   })
 }
 
-test "a reader declares a conflict before the start, and only they are shown it" {
+test "a reader declares a conflict before the start, and the administrator takes it back" {
   with_server(() => {
     contest = new_contest(applications: 4, readers: 3, length: 1, head_start: 0)
     [ann, bo, _] = contest.readers else panic("three readers")
@@ -132,6 +133,11 @@ test "a reader declares a conflict before the start, and only they are shown it"
 
     contest.start()
     expect ann.next() == (3, 4)
+
+    for _ in 0..2 { expect contest.take_back(2, ann.id).status() == 204 }
+    expect contest.register() == []
+    ann.judge(3, 4)
+    expect ann.next() == (1, 2)
   })
 }
 
@@ -148,6 +154,7 @@ test "a declared conflict strikes out votes, and leaves the reader an unrelated 
     expect matches.text_at("matches.0.status") == "open"
     expect matches.json_at("matches.0.pair.0.voters") == "[\"{bo.id}\"]"
     expect cy.next() == (1, 2)
+    expect refusal(contest.take_back(2, ann.id)) == (409, "votes_struck")
     expect contest.register().map(one => one.struck_votes) == [true]
   })
 }
@@ -186,5 +193,20 @@ test "a reader may declare a conflict with a withdrawn application, and give 200
     expect contest.register().map(one => (one.by, one.reason)) == [("reader", "é".repeat(200))]
     expect admin().post("/conflicts", `{"application":1}`).status() == 403
     expect admin().get("/applications").status() == 403
+  })
+}
+
+test "a reader with conflicts on both sides of their vote never gets that pair again" {
+  (first, second) = each((1, 2), (2, 1))
+  with_server(() => {
+    contest = new_contest(applications: 2, readers: 1)
+    ann = contest.readers[0]
+    contest.start()
+    ann.judge(1, 2)
+    for number in [first, second] { contest.add_conflict(number, ann) }
+
+    expect contest.take_back(second, ann.id).status() == 204
+    expect refusal(contest.take_back(first, ann.id)) == (409, "votes_struck")
+    expect ann.next_status() == "wait" and ann.vote(1, 2).status() == 409
   })
 }

@@ -5,7 +5,7 @@
 // - Fall: Ann voted 1 over 2, and her conflicts with 2 and then 1 were entered. Bo was handed 1 and
 //   2, and his conflict with 1 was entered.
 import server/scenarios { kill, start }
-import ./scenes { Contest, admin, new_reader, with_files }
+import ./scenes { Contest, admin, new_reader, refusal, with_files }
 
 with scenarios
 
@@ -52,5 +52,15 @@ test "an old conflict struck out no vote that was already gone, or that was neve
   with_old_data(() => {
     expect in_brief(old_round(1))
       == ["Ann [2] administrator true", "Ann [1] administrator false", "Bo [1] administrator false"]
+  })
+}
+
+test "an old conflict can be taken back unless it struck out a vote" {
+  with_old_data(() => {
+    spring = old_round(0)
+    [cys, anns] = spring.register() else panic("two conflicts")
+    expect spring.take_back(3, cys.reader).status() == 204
+    expect refusal(spring.take_back(1, anns.reader)) == (409, "votes_struck")
+    expect spring.register() == [anns]
   })
 }

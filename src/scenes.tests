@@ -95,6 +95,10 @@ pub fn Contest.add_conflict(self, number: Int, reader: Volunteer) {
   expect admin().put("{@path}/applications/{number}/conflicts/{reader.id}", "").status() == 204
 }
 
+pub fn Contest.take_back(self, number: Int, reader_id: Str) -> Reply {
+  admin().delete("{@path}/applications/{number}/conflicts/{reader_id}")
+}
+
 pub data Recusal is json.Json {
   kind: Text,
   reader: Text,

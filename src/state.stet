@@ -154,6 +154,12 @@ pub fn State.has_conflict(self, round: Str, pair: Pair, reader: Str) -> Bool {
   @conflicts.has((round, pair.low, reader)) or @conflicts.has((round, pair.high, reader))
 }
 
+// The reader has a conflict with either side that struck out a vote.
+fn State.has_strike(self, round: Str, pair: Pair, reader: Str) -> Bool {
+  @conflicts.get((round, pair.low, reader))?.struck_votes == true
+    or @conflicts.get((round, pair.high, reader))?.struck_votes == true
+}
+
 pub State is saved_state.Stored {
   // This stops a request that was under way when its token was revoked.
   fn check_caller(self, user: saved_state.AppUser, _now: Moment) {
@@ -187,22 +193,28 @@ pub State is saved_state.Stored {
 
     tx.guard_rule("a new conflict strikes out the reader's votes", is_struck_out)
 
-    conflicts_stay = conflicts.all_changes(before.conflicts, (_, _, new) => new is not none)
-    kept_conflicts_stay = tx.keeps_rule("a conflict is never taken back", conflicts_stay)
-    proved require kept_conflicts_stay
+    // With the first rule and the next, this keeps a reader from voting again on a pair.
+    strikes_stay = conflicts.all_changes(before.conflicts, (_, was, new) => {
+      was?.struck_votes != true or new?.struck_votes == true
+    })
+
+    kept_strikes_stay =
+      tx.keeps_rule("a conflict that struck out a vote is never taken back", strikes_stay)
+    proved require kept_strikes_stay
 
     votes_stand = ballots.all_changes(before.ballots, ((round, pair), was, new) => {
       earlier = was else return true
       later = new else return false
       earlier.for_low.all(
-        reader => later.for_low.has(reader) or after.has_conflict(round, pair, reader)
+        reader => later.for_low.has(reader) or after.has_strike(round, pair, reader)
       )
         and earlier.for_high.all(
-          reader => later.for_high.has(reader) or after.has_conflict(round, pair, reader)
+          reader => later.for_high.has(reader) or after.has_strike(round, pair, reader)
         )
     })
 
-    kept_votes_stand = tx.keeps_rule("only a conflict removes or changes a vote", votes_stand)
+    kept_votes_stand =
+      tx.keeps_rule("only a conflict that says so removes or changes a vote", votes_stand)
     proved require kept_votes_stand
 
     own_votes = ballots.all_changes(before.ballots, (_, was, new) => {

@@ -9,7 +9,7 @@ fn conflict(struck_votes: Bool = false) -> Conflict {
 }
 
 // Ann has voted for application 1, Bo holds the pair, Cy has a conflict with 2, and 3 has
-// withdrawn.
+// withdrawn. Di's conflict with 3 struck out a vote.
 fn midway() -> State {
   var state = State {}, ballot = Ballot(5)
   round = Round { title: "Spring", shortlist_length: 1, panel_size: 5, head_start_minutes: 0 }
@@ -20,6 +20,7 @@ fn midway() -> State {
   }
 
   state.conflicts.put(("spring", 2, "cy"), conflict())
+  state.conflicts.put(("spring", 3, "di"), conflict(struck_votes: true))
   ballot.open(now)
   for reader in ["ann", "bo"] { ballot.hand_to(reader, now) }
   ballot.vote("ann", :low)
@@ -57,16 +58,24 @@ test "a new conflict strikes out the reader's votes" {
     .starts_with("a new conflict")
 
   expect broken_by("", state => {
-    state.conflicts.put(("spring", number, reader), conflict())
+    state.conflicts.put(("spring", number, reader), conflict(struck_votes: reader == "ann"))
     _ = state.ballots.update(key, ballot => ballot.strike(reader))
   }) == ""
 }
 
-test "a conflict is never taken back" {
-  expect broken_by("", state => state.conflicts.remove(("spring", 2, "cy"))).contains("taken back")
+test "a conflict that struck out a vote is never taken back" {
+  expect broken_by("", state => state.conflicts.remove(("spring", 2, "cy"))) == ""
+  expect broken_by("", state => state.conflicts.remove(("spring", 3, "di"))).contains("taken back")
+  expect broken_by("", state => state.conflicts.put(("spring", 3, "di"), conflict()))
+    .contains("taken back")
 }
 
-test "only a conflict removes or changes a vote" {
+test "only a conflict that says so removes or changes a vote" {
+  expect broken_by("", state => {
+    state.conflicts.put(("spring", 1, "ann"), conflict(struck_votes: false))
+    _ = state.ballots.update(key, ballot => ballot.strike("ann"))
+  }).starts_with("only a conflict")
+
   expect broken_by_ballot("ann", ballot => ballot.strike("ann")).starts_with("only a conflict")
   expect broken_by("", state => state.ballots.remove(key)).starts_with("only a conflict")
 }
