@@ -64,3 +64,9 @@ test "an old conflict can be taken back unless it struck out a vote" {
     expect spring.register() == [anns]
   })
 }
+
+test "an old round allows three passes" {
+  with_old_data(() => {
+    expect admin().get(old_round(0).path).int_at("passes_per_reader") == 3
+  })
+}

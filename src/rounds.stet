@@ -1,17 +1,18 @@
 // The administrator's routes for rounds.
+import error
 import json { Json }
 import server/http { Created, Reply, Request, Response }
 import server/verbs { Verbs }
 import ./access { Admin }
 import ./ballot { PanelSize }
-import ./state { database, HeadStartMinutes, Round, ShortlistLength, State, Title }
+import ./state { database, HeadStartMinutes, PassAllowance, Round, ShortlistLength, State, Title }
 import ./tournament
 
 pub fn add_routes(edit router: http.Router<Text>) {
   router.write("POST /rounds", create)
   router.read("GET /rounds", list)
   router.read("GET /rounds/:round", show)
-  router.write("PATCH /rounds/:round", change_length)
+  router.write("PATCH /rounds/:round", change)
   router.write("POST /rounds/:round/start", start)
 }
 
@@ -21,17 +22,20 @@ data RoundView is Json {
   shortlist_length: Int,
   panel_size: Int,
   head_start_minutes: Int,
+  passes_per_reader: Int,
   status: tournament.Status,
 }
 
 fn view(state: State, id: Str) -> RoundView {
-  Round { title, shortlist_length, panel_size, head_start_minutes, .. } = state.round(id)
+  Round { title, shortlist_length, panel_size, head_start_minutes, passes_per_reader, .. } =
+    state.round(id)
   RoundView {
     id,
     title,
     shortlist_length,
     panel_size,
     head_start_minutes,
+    passes_per_reader,
     status: tournament.status(state, id),
   }
 }
@@ -41,6 +45,7 @@ data NewRound is Json {
   shortlist_length: ShortlistLength,
   panel_size: PanelSize = 3,
   head_start_minutes: HeadStartMinutes = 60,
+  passes_per_reader: PassAllowance = 3,
 }
 
 fn create(admin: Admin, request: Request, new: NewRound) -> Response {
@@ -51,6 +56,7 @@ fn create(admin: Admin, request: Request, new: NewRound) -> Response {
       shortlist_length: new.shortlist_length,
       panel_size: new.panel_size,
       head_start_minutes: new.head_start_minutes,
+      passes_per_reader: new.passes_per_reader,
     }
 
     state.rounds.insert(id, round)
@@ -72,11 +78,19 @@ fn show(_: Admin, request: Request, round: Str) -> RoundView {
   database.read(request, state => view(state, round))
 }
 
-data NewLength is Json { shortlist_length: ShortlistLength }
+data Changes { shortlist_length: ShortlistLength?, passes_per_reader: PassAllowance? }
+Changes is Json { null_is_none = false }
 
-fn change_length(admin: Admin, request: Request, round: Str, new: NewLength) -> Response {
+fn change(admin: Admin, request: Request, round: Str, changes: Changes) -> Response {
+  if changes.shortlist_length is none and changes.passes_per_reader is none {
+    fail error.bad_request("Send shortlist_length, passes_per_reader or both.")
+  }
+
   database.write(request, admin, (state, tx) => {
-    state.rounds.put(round, Round { ..state.round(round), shortlist_length: new.shortlist_length })
+    var rules = state.round(round)
+    if changes.shortlist_length is some(length) { rules.shortlist_length = length }
+    if changes.passes_per_reader is some(allowance) { rules.passes_per_reader = allowance }
+    state.rounds.put(round, rules)
     tournament.advance(edit state, round, tx.now)
     http.json_of(200, view(state, round))
   })

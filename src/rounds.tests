@@ -41,3 +41,37 @@ test "rounds are listed a hundred at a time" {
     expect rest.int_at("rounds.size") == 1 and rest.int_at("rounds.0.shortlist_length") == 101
   })
 }
+
+test "a round allows each reader three passes, unless it's made with from 0 to 100" {
+  with_server(() => {
+    expect admin().get(new_round()).int_at("passes_per_reader") == 3
+    for (allowance, is_valid) in [(-1, false), (0, true), (100, true), (101, false)] {
+      body = "\{\"title\":\"Spring\",\"shortlist_length\":2,\"passes_per_reader\":{allowance}}"
+      reply = admin().post("/rounds", body)
+      expect if is_valid {
+        reply.int_at("passes_per_reader") == allowance
+      } else {
+        reply.status() == 400
+      }
+    }
+  })
+}
+
+test "a PATCH takes the length, the allowance or both, and leaves the other alone" {
+  with_server(() => {
+    round = new_round(length: 2)
+    for (body, status, length, allowance) in [
+      (`{"passes_per_reader":5}`, 200, 2, 5),
+      (`{"shortlist_length":4}`, 200, 4, 5),
+      (`{"shortlist_length":1,"passes_per_reader":0}`, 200, 1, 0),
+      (`{"shortlist_length":7,"passes_per_reader":101}`, 400, 1, 0),
+      (`{"shortlist_length":null,"passes_per_reader":1}`, 400, 1, 0),
+      (`{}`, 400, 1, 0),
+    ] {
+      expect admin().patch(round, body).status() == status
+      shown = admin().get(round)
+      expect (shown.int_at("shortlist_length"), shown.int_at("passes_per_reader"))
+        == (length, allowance)
+    }
+  })
+}

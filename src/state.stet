@@ -17,6 +17,7 @@ pub type Title = Text
 pub type Summary = Text where it.char_count() <= 20_000, "must have at most 20,000 characters"
 pub type ShortlistLength = Int where 1 <= it <= max_applications
 pub type HeadStartMinutes = Int where 0 <= it <= 7 * 24 * 60
+pub type PassAllowance = Int where 0 <= it <= 100
 
 // One competition for grants.
 pub data Round {
@@ -25,6 +26,7 @@ pub data Round {
   panel_size: PanelSize,
   head_start_minutes: HeadStartMinutes,
   has_started: Bool = false,
+  passes_per_reader: PassAllowance = 3,
 }
 
 // How long a new match is kept for the readers who know one of the pair.
