@@ -142,7 +142,9 @@ fn choose(state: State, round: Str, reader: Str, now: Moment) -> Pair? {
 }
 
 pub fn may_join(state: State, round: Str, pair: Pair, ballot: Ballot, reader: Str) -> Bool {
-  not ballot.involves(reader) and not state.has_conflict(round, pair, reader)
+  not ballot.involves(reader)
+    and not state.has_conflict(round, pair, reader)
+    and not state.passes.has((round, reader, pair))
 }
 
 // How many readers know one of the pair, and could still take a seat.

@@ -12,6 +12,7 @@ import ./applications
 import ./conflicts
 import ./judging
 import ./old_conflicts
+import ./passes
 import ./privacy
 import ./progress
 import ./readers
@@ -25,6 +26,7 @@ fn add_routes(edit router: http.Router<Text>) {
   applications.add_routes(edit router)
   readers.add_routes(edit router)
   conflicts.add_routes(edit router)
+  passes.add_routes(edit router)
   recusals.add_routes(edit router)
   judging.add_routes(edit router)
   progress.add_routes(edit router)

@@ -120,6 +120,9 @@ fn set_up_customer(name: Str) -> Customer {
   _ = admin().put("{round}/applications/5/conflicts/{spare.id}", "")
   _ = admin().post("{round}/start", "")
   reader.judge(1, 2)
+  _ = reader.next()
+  _ = reader.pass(4, 5, "{name}'s reason")
+  _ = reader.declare(4, "{name}'s employer")
   _ = admin().post("{round}/applications/4/withdraw", "")
   _ = reader.next()
   Customer {

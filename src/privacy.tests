@@ -7,7 +7,7 @@ import ./scenes { admin, new_contest, new_reader, new_round, with_server }
 with scenarios
 
 test "no reader can tell which side is ahead in an open match" {
-  set_time_limit(120s)
+  set_time_limit(5m)
   panel = each(3, 5)
   two_worlds.run(with_server, worlds => {
     contest = new_contest(applications: 2, readers: 4, panel: panel)
@@ -26,6 +26,10 @@ test "no reader can tell which side is ahead in an open match" {
     // With a panel of five there's a seat for Cy. There's none for Di.
     for reader in [bo, cy, di] { _ = reader.next() }
     expect di.vote(1, 2).status() == 409 and di.vote(2, 1).status() == 409
+
+    // These are refused, so that the holders still have the pair for what's tried after the scene.
+    contest.allow_passes(0)
+    for reader in [bo, cy, di, outsider] { expect reader.pass(1, 2).status() == 409 }
   })
 }
 
@@ -51,15 +55,16 @@ test "a reader who holds a pair can't tell whether the others agree, or that the
       )
 
       cy.judge(1, 2)
-      expect cy.vote(2, 1).status() == 409
+      expect cy.vote(2, 1).status() == 409 and cy.pass(1, 2).status() == 409
     },
     except: ["POST /next", "POST /conflicts"],
   )
 }
 
-// No route is left out here, since the scene ends while they still hold the pair.
+// No route is left out here, since they don't vote in the scene.
 test "a reader who holds a pair can't tell whether the others agree, whatever they send" {
-  set_time_limit(120s)
+  set_time_limit(5m)
+  may_pass = each(true, false)
   two_worlds.run(with_server, worlds => {
     contest = new_contest(applications: 2, readers: 3, panel: 5)
     [ann, bo, cy] = contest.readers else panic("three readers")
@@ -73,5 +78,8 @@ test "a reader who holds a pair can't tell whether the others agree, whatever th
       () => bo.vote(1, 2),
       () => bo.vote(2, 1),
     )
+
+    if not may_pass { contest.allow_passes(0) }
+    expect cy.pass(1, 2).status() == if may_pass { 204 } else { 409 }
   })
 }

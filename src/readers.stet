@@ -7,6 +7,7 @@ import server/http { Created, Reply, Request, Response, SignedIn }
 import server/verbs { Verbs }
 import ./access { Admin }
 import ./dealing
+import ./passes
 import ./state { database, max_readers, Reader, State, Title }
 
 pub fn add_routes(edit router: http.Router<Text>) {
@@ -73,7 +74,7 @@ fn revoke_token(admin: Admin, request: Request, round: Str, reader: Str) -> Resp
   })
 }
 
-pub data Profile is Json { id: Text, name: Text, round_title: Text }
+pub data Profile is Json { id: Text, name: Text, round_title: Text, passes_left: Int }
 
 fn show_self(caller: SignedIn<Text>, request: Request) -> Profile {
   database.read(request, state => profile(state, caller.id))
@@ -81,5 +82,10 @@ fn show_self(caller: SignedIn<Text>, request: Request) -> Profile {
 
 pub fn profile(state: State, id: Str) -> Profile {
   reader = access.signed_in_reader(state, id)
-  Profile { id, name: reader.name, round_title: state.round(reader.round).title }
+  Profile {
+    id,
+    name: reader.name,
+    round_title: state.round(reader.round).title,
+    passes_left: passes.left(state, reader.round, id),
+  }
 }

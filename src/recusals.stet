@@ -1,4 +1,4 @@
-// The administrator's register of the conflicts that stand.
+// The administrator's register of the conflicts and passes that stand.
 import json { Json }
 import server/http { Request }
 import server/verbs { Verbs }
@@ -11,7 +11,7 @@ pub fn add_routes(edit router: http.Router<Text>) {
 
 const page_size = 200
 
-type Kind = conflict
+type Kind = conflict | pass
 
 data Recusal is Json {
   kind: Kind,
@@ -31,7 +31,8 @@ data Listing is Json { recusals: List<Recusal>, next: Text? }
 fn list(_: Admin, request: Request, round: Str, wanted: Wanted) -> Listing {
   database.read(request, state => {
     _ = state.round(round)
-    entries = conflicts_from(state, round, wanted.from)
+    var entries = conflicts_from(state, round, wanted.from) + passes_from(state, round, wanted.from)
+    entries.sort_by(((id, _)) => id[..])
     Listing {
       recusals: entries.first_items(page_size).map(((_, recusal)) => recusal),
       next: entries.get(page_size)?.0,
@@ -39,7 +40,7 @@ fn list(_: Admin, request: Request, round: Str, wanted: Wanted) -> Listing {
   })
 }
 
-// Enough for a page and the next one's cursor, each with its id.
+// These two return enough for a page and the next one's cursor, each entry with its id.
 fn conflicts_from(state: State, round: Str, from: Str) -> List<(Text, Recusal)> {
   rows = state.conflicts.all_by(it => it.register).under(round).from((round, from))
   rows.limit(page_size + 1).to_list().map((((_, number, reader), conflict)) => {
@@ -55,6 +56,24 @@ fn conflicts_from(state: State, round: Str, from: Str) -> List<(Text, Recusal)> 
     }
 
     (conflict.id, recusal)
+  })
+}
+
+fn passes_from(state: State, round: Str, from: Str) -> List<(Text, Recusal)> {
+  rows = state.passes.all_by(it => it.register).under(round).from((round, from))
+  rows.limit(page_size + 1).to_list().map((((_, reader, pair), pass)) => {
+    recusal = Recusal {
+      kind: :pass,
+      reader,
+      name: name_of(state, reader),
+      applications: [pair.low, pair.high],
+      by: :reader,
+      reason: pass.reason,
+      at: pass.at,
+      struck_votes: false,
+    }
+
+    (pass.id, recusal)
   })
 }
 

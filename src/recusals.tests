@@ -40,3 +40,36 @@ test "a conflict struck out votes only if the reader still had one on the applic
     expect contest.register().map(one => one.struck_votes) == [true, false, false]
   })
 }
+
+test "a long register goes on at its cursor, with conflicts and passes in the order that they came" {
+  set_time_limit(120s)
+  with_server(() => {
+    contest = new_contest(applications: 210, readers: 2)
+    [ann, bo] = contest.readers else panic("two readers")
+    contest.allow_passes(100)
+    contest.start()
+
+    var expected = List<Text>()
+    for number in reverse 1..=210 {
+      contest.add_conflict(number, bo)
+      expected.push("[{number}]")
+      if number % 10 != 0 { continue }
+
+      (low, high) = ann.next() else panic("there are many pairs")
+      expect ann.pass(high, low).status() == 204
+      expected.push("[{low},{high}]")
+    }
+
+    first = admin().get("{contest.path}/recusals")
+    expect List.filled_by(200, i => first.json_at("recusals.{i}.applications")) == expected[..200]
+
+    // The entry that the cursor names goes, and the next page still starts in the right place.
+    expect expected[200] == "[29]" and contest.take_back(29, bo.id).status() == 204
+    rest = admin().get("{contest.path}/recusals?from={first.text_at("next")}")
+    expect List.filled_by(
+      rest.int_at("recusals.size"),
+      i => rest.json_at("recusals.{i}.applications"),
+    ) == expected[201..]
+    expect first.int_at("recusals.size") == 200 and not rest.contains(`"next"`)
+  })
+}

@@ -57,6 +57,15 @@ pub fn Volunteer.declare(self, number: Int, reason: Str? = none) -> Reply {
   @client.post("/conflicts", body.finish())
 }
 
+pub fn Volunteer.pass(self, one: Int, other: Int, reason: Str? = none) -> Reply {
+  pair: List<Int> = [one, other]
+  var body = json.object().put("pair", pair)
+  if reason is some(text) { body = body.put("reason", text) }
+  @client.post("/passes", body.finish())
+}
+
+pub fn Volunteer.passes_left(self) -> Int { @client.get("/me").int_at("passes_left") }
+
 pub data Titled is json.Json { number: Int, conflict: Bool }
 data Titles is json.Json { applications: List<Titled> }
 
@@ -97,6 +106,11 @@ pub fn Contest.add_conflict(self, number: Int, reader: Volunteer) {
 
 pub fn Contest.take_back(self, number: Int, reader_id: Str) -> Reply {
   admin().delete("{@path}/applications/{number}/conflicts/{reader_id}")
+}
+
+pub fn Contest.allow_passes(self, allowance: Int) {
+  expect admin().patch(@path, json.object().put("passes_per_reader", allowance).finish()).status()
+    == 200
 }
 
 pub data Recusal is json.Json {

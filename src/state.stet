@@ -92,6 +92,17 @@ pub ConflictIndexes is store.Indexes<ConflictKey, Conflict> {
   }
 }
 
+pub type PassKey = (Text, Text, Pair)  // a round, a reader, and the pair that they gave back
+
+// Its id is its place in the register, as a conflict's is.
+pub data Pass { id: Text, reason: Reason, at: Moment }
+
+pub data PassIndexes { register: store.Index<(Text, Text)> }
+
+pub PassIndexes is store.Indexes<PassKey, Pass> {
+  fn add_keys(edit self, key: PassKey, pass: Pass) { @register.add((key.0, pass.id)) }
+}
+
 pub type BallotKey = (Text, Pair)  // a round's id, and the two that meet
 
 pub data BallotIndexes { open: store.Index<Text>, holder: store.Index<Text> }
@@ -120,6 +131,7 @@ pub type State {
   pub readers: store.Table<Text, Reader, store.InMemory, ReaderIndexes> = store.Table(),
   pub conflicts: store.Table<ConflictKey, Conflict, store.InMemory, ConflictIndexes> =
     store.Table(),
+  pub passes: store.Table<PassKey, Pass, store.InMemory, PassIndexes> = store.Table(),
 
   // By round, application and reader, for each that a reader knows, with when they last voted on
   // it.
@@ -172,7 +184,8 @@ pub State is saved_state.Stored {
   // The routes refuse a bad request themselves. These are for the day that one has a bug.
   fn rules(before: State, after: State, edit tx: Tx) {
     // A new table won't compile until it's listed here.
-    State { rounds, applications, summaries: _, readers, conflicts, readings: _, ballots } = after
+    State { rounds, applications, summaries: _, readers, conflicts, passes, readings: _, ballots } =
+      after
 
     no_conflicted_judge = ballots.all_changes(before.ballots, ((round, pair), _, new) => {
       ballot = new else return true
@@ -194,6 +207,18 @@ pub State is saved_state.Stored {
     })
 
     tx.guard_rule("a new conflict strikes out the reader's votes", is_struck_out)
+
+    passers_stay_out = ballots.all_changes(before.ballots, ((round, pair), _, new) => {
+      ballot = new else return true
+      ballot.for_low.all(reader => not passes.has((round, reader, pair)))
+        and ballot.for_high.all(reader => not passes.has((round, reader, pair)))
+        and ballot.holders.all((reader, _) => not passes.has((round, reader, pair)))
+    })
+      and passes.all_changes(before.passes, ((round, reader, pair), _, new) => {
+        new is none or ballots.get((round, pair))?.involves(reader) != true
+      })
+
+    tx.guard_rule("nobody holds or votes on a pair that they have passed on", passers_stay_out)
 
     // With the first rule and the next, this keeps a reader from voting again on a pair.
     strikes_stay = conflicts.all_changes(before.conflicts, (_, was, new) => {

@@ -8,19 +8,22 @@ fn conflict(struck_votes: Bool = false) -> Conflict {
   Conflict { id: "1", by: :administrator, reason: "", at: now, struck_votes }
 }
 
+fn pass() -> Pass { Pass { id: "2", reason: "", at: now } }
+
 // Ann has voted for application 1, Bo holds the pair, Cy has a conflict with 2, and 3 has
-// withdrawn. Di's conflict with 3 struck out a vote.
+// withdrawn. Di's conflict with 3 struck out a vote, and Flo has passed on the pair.
 fn midway() -> State {
   var state = State {}, ballot = Ballot(5)
   round = Round { title: "Spring", shortlist_length: 1, panel_size: 5, head_start_minutes: 0 }
   state.rounds.put("spring", round)
   state.applications.put(("spring", 3), Application { title: "Choir", withdrawal: 0 })
-  for id in ["ann", "bo", "cy", "di"] {
+  for id in ["ann", "bo", "cy", "di", "flo"] {
     state.readers.put(id, Reader { round: "spring", name: id, token_hash: id })
   }
 
   state.conflicts.put(("spring", 2, "cy"), conflict())
   state.conflicts.put(("spring", 3, "di"), conflict(struck_votes: true))
+  state.passes.put(("spring", "flo", key.1), pass())
   ballot.open(now)
   for reader in ["ann", "bo"] { ballot.hand_to(reader, now) }
   ballot.vote("ann", :low)
@@ -61,6 +64,19 @@ test "a new conflict strikes out the reader's votes" {
     state.conflicts.put(("spring", number, reader), conflict(struck_votes: reader == "ann"))
     _ = state.ballots.update(key, ballot => ballot.strike(reader))
   }) == ""
+}
+
+test "nobody holds or votes on a pair that they have passed on" {
+  expect broken_by("", state => state.passes.put(("spring", each("ann", "bo"), key.1), pass()))
+    .starts_with("nobody holds or votes")
+
+  expect broken_by("bo", state => {
+    state.passes.put(("spring", "bo", key.1), pass())
+    _ = state.ballots.update(key, ballot => ballot.release("bo"))
+  }) == ""
+
+  expect broken_by_ballot("flo", ballot => ballot.hand_to("flo", now))
+    .starts_with("nobody holds or votes")
 }
 
 test "a conflict that struck out a vote is never taken back" {

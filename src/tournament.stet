@@ -256,7 +256,7 @@ pub fn vote(edit state: State, round: Str, reader: Str, winner: Int, loser: Int,
 
 fn same_sides_error() -> error.Error { error.bad_request("The winner and the loser must differ.") }
 
-fn refusal_error(refusal: ballot.Refusal) -> error.Error {
+pub fn refusal_error(refusal: ballot.Refusal) -> error.Error {
   match refusal {
     :already_voted => error.conflict("You have already voted on this pair.", code: "already_voted")
     :not_handed_out => error.conflict("You don't hold this pair.", code: "not_your_pair")

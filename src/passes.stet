@@ -1,0 +1,44 @@
+// A reader gives back a pair that they can't judge. Each has an allowance, so that nobody can hunt
+// for a favorite.
+import error
+import json { Json }
+import server/http { Request, Response, SignedIn }
+import server/verbs { Verbs }
+import ./access
+import ./bracket { Pair }
+import ./state { database, Pass, Reason, State }
+import ./tournament
+
+pub fn add_routes(edit router: http.Router<Text>) { router.write("POST /passes", pass) }
+
+// The pair is named, so that a pass that's late or repeated can't land on the reader's next one.
+data NewPass is Json { pair: [Int; 2], reason: Reason = "" }
+
+fn pass(caller: SignedIn<Text>, request: Request, new: NewPass) -> Response {
+  database.write(request, caller, (state, tx) => {
+    entry = Pass { id: tx.new_id(), reason: new.reason, at: tx.now }
+    pass_for(edit state, tx.user_id, new.pair[0], new.pair[1], entry)
+    http.empty(204)
+  })
+}
+
+pub fn pass_for(edit state: State, reader: Str, one: Int, other: Int, entry: Pass) {
+  round = access.signed_in_reader(state, reader).round
+  pair = Pair.of(one, other) else fail not_your_pair()
+  var ballot = state.ballots.get((round, pair)) else fail not_your_pair()
+  if not ballot.holders.has(reader) { fail not_your_pair() }
+  if left(state, round, reader) == 0 {
+    fail error.conflict("You have no passes left.", code: "no_passes_left")
+  }
+
+  ballot.release(reader)
+  state.ballots.put((round, pair), ballot)
+  state.passes.insert((round, reader, pair), entry)
+}
+
+fn not_your_pair() -> error.Error { tournament.refusal_error(:not_handed_out) }
+
+// The allowance may have been lowered since they used it.
+pub fn left(state: State, round: Str, reader: Str) -> Int {
+  max(state.round(round).passes_per_reader - state.passes.count_under((round, reader)), 0)
+}
