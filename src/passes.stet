@@ -4,12 +4,15 @@ import error
 import json { Json }
 import server/http { Request, Response, SignedIn }
 import server/verbs { Verbs }
-import ./access
+import ./access { Admin }
 import ./bracket { Pair }
 import ./state { database, Pass, Reason, State }
 import ./tournament
 
-pub fn add_routes(edit router: http.Router<Text>) { router.write("POST /passes", pass) }
+pub fn add_routes(edit router: http.Router<Text>) {
+  router.write("POST /passes", pass)
+  router.write("DELETE /rounds/:round/readers/:reader/passes", forget)
+}
 
 // The pair is named, so that a pass that's late or repeated can't land on the reader's next one.
 data NewPass is Json { pair: [Int; 2], reason: Reason = "" }
@@ -41,4 +44,16 @@ fn not_your_pair() -> error.Error { tournament.refusal_error(:not_handed_out) }
 // The allowance may have been lowered since they used it.
 pub fn left(state: State, round: Str, reader: Str) -> Int {
   max(state.round(round).passes_per_reader - state.passes.count_under((round, reader)), 0)
+}
+
+fn forget(admin: Admin, request: Request, round: Str, reader: Str) -> Response {
+  database.write(request, admin, (state, _) => {
+    _ = state.reader(round, reader)
+    forget_all(edit state, round, reader)
+    http.empty(204)
+  })
+}
+
+fn forget_all(edit state: State, round: Str, reader: Str) {
+  _ = state.passes.remove_range(:under((round, reader)))
 }

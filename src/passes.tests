@@ -103,3 +103,42 @@ test "a pass names the pair that's held, and a refused one costs nothing" {
     expect contest.register()[1].reason == "é".repeat(200)
   })
 }
+
+test "a match that a pass left short of readers goes on once the pass is forgotten" {
+  with_server(() => {
+    contest = new_contest(applications: 2, readers: 3, length: 1, head_start: 0)
+    [ann, bo, cy] = contest.readers else panic("three readers")
+    contest.start()
+    expect ann.next() == (1, 2) and ann.pass(1, 2).status() == 204
+    bo.judge(1, 2)
+    cy.judge(2, 1)
+    matches = "{contest.path}/matches"
+    expect admin().get(matches).text_at("matches.0.status") == "short_of_readers"
+    expect ann.next_status() == "wait"
+
+    expect contest.forget_passes(ann.id).status() == 204
+    expect admin().get(matches).text_at("matches.0.status") == "open" and ann.passes_left() == 3
+    ann.judge(2, 1)
+    expect contest.shortlist().text_at("status") == "finished" and contest.places() == [2]
+    expect contest.shortlist().json_at("comparisons")
+      == `[{"winner":2,"loser":1,"votes_for":2,"votes_against":1}]`
+  })
+}
+
+test "forgetting a reader's passes leaves their conflicts, and the others' passes" {
+  with_server(() => {
+    contest = new_contest(applications: 4, readers: 2)
+    [ann, bo] = contest.readers else panic("two readers")
+    contest.start()
+    for (reader, low) in [(ann, 1), (bo, 1), (ann, 3)] {
+      expect reader.next() == (low, low + 1) and reader.pass(low, low + 1).status() == 204
+    }
+
+    expect ann.declare(4).status() == 204
+    expect contest.forget_passes("nobody").status() == 404
+    expect new_contest(applications: 0, readers: 0).forget_passes(ann.id).status() == 404
+    for _ in 0..2 { expect contest.forget_passes(ann.id).status() == 204 }
+    expect contest.register().map(one => (one.reader, one.kind))
+      == [(bo.id, "pass"), (ann.id, "conflict")]
+  })
+}

@@ -113,6 +113,10 @@ pub fn Contest.allow_passes(self, allowance: Int) {
     == 200
 }
 
+pub fn Contest.forget_passes(self, reader_id: Str) -> Reply {
+  admin().delete("{@path}/readers/{reader_id}/passes")
+}
+
 pub data Recusal is json.Json {
   kind: Text,
   reader: Text,
