@@ -77,6 +77,59 @@ test "a reader whose request for a pair races with their token's revocation hold
   })
 }
 
+test "of a vote and two passes that one reader sends at once, one is taken" {
+  with_server(() => {
+    contest = new_contest(applications: 2, readers: 1, panel: 1)
+    ann = contest.readers[0]
+    contest.start()
+    expect ann.next() == (1, 2)
+
+    statuses = simulate(only: [], () => {
+      tasks.map_index(3, i => if i == 0 {
+        ann.vote(1, 2).status()
+      } else {
+        ann.pass(1, 2).status()
+      })
+    })
+
+    expect statuses.sorted() == [204, 409, 409]
+    expect (contest.places().size, ann.passes_left())
+      == if statuses[0] == 204 { (2, 3) } else { (0, 2) }
+  })
+}
+
+test "a conflict that races with the last vote is declared only if it comes first" {
+  with_server(() => {
+    contest = new_contest(applications: 2, readers: 2)
+    [ann, bo] = contest.readers else panic("two readers")
+    contest.start()
+    ann.judge(1, 2)
+    expect bo.next() == (1, 2)
+
+    (vote, conflict) =
+      simulate(only: [], () => tasks.all(() => bo.vote(1, 2), () => ann.declare(1)))
+    expect vote.status() == 204
+    expect (conflict.status(), contest.register().size)
+      == if contest.places() == [] { (204, 1) } else { (409, 0) }
+  })
+}
+
+test "whatever fails, an acknowledged pass is kept, and its seat is freed with it" {
+  with_server(() => {
+    contest = new_contest(applications: 2, readers: 2)
+    contest.start()
+    for reader in contest.readers { expect reader.next() == (1, 2) }
+    replies = simulate(() => tasks.map_index(2, i => contest.readers[i].pass(1, 2)))
+
+    for i, reader in contest.readers {
+      is_saved = contest.register().any(one => one.reader == reader.id)
+      if replies[i].end is :status(204) { expect is_saved }
+      expect reader.pass(1, 2).status() == if is_saved { 409 } else { 204 }
+      expect reader.passes_left() == 2
+    }
+  })
+}
+
 test "whatever fails, an acknowledged vote is kept and a retry doesn't count twice" {
   with_server(() => {
     contest = new_contest(applications: 3, readers: 2)

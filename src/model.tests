@@ -3,7 +3,9 @@
 import json
 import random
 import server/scenarios { move_clock }
-import ./scenes { Contest, admin, new_contest, new_reader, with_server, with_token }
+import ./scenes {
+  Contest, Recusal, Titled, admin, new_contest, new_reader, refusal, with_server, with_token,
+}
 
 with scenarios
 
@@ -12,6 +14,9 @@ const hold_minutes = 48 * 60
 data Vote { reader: Int, winner: Int, loser: Int }
 data Hold { reader: Int, pair: (Int, Int), handed_at: Int }
 
+// A conflict has one application, and a pass has two.
+data Entry { reader: Int, applications: List<Int>, by: Text, reason: Text, struck_votes: Bool }
+
 // Times are in minutes since the round started.
 type Model {
   size: Int,
@@ -19,11 +24,14 @@ type Model {
   panel: Int,
   length: Int,
   head_start: Int,
+  allowance: Int = 3,
   now: Int = 0,
   votes: List<Vote> = [],
-  holds: List<Hold> = [],            // the oldest first
-  conflicts: List<(Int, Int)> = [],  // a reader and an application
-  known: List<(Int, Int)> = [],      // the same
+  holds: List<Hold> = [],        // the oldest first
+  register: List<Entry> = [],    // the same
+  known: List<(Int, Int)> = [],  // a reader and an application
+  // a reader and a pair, even if the vote was struck out
+  ever_voted: Set<(Int, (Int, Int))> = Set(),
   revoked: List<Int> = [],
   withdrawn: List<Int> = [],                   // in the order that they went
   opened: Set<(Int, Int)> = Set(),             // every match that has ever been needed
@@ -90,11 +98,27 @@ fn Model.held_by(self, reader: Int) -> (Int, Int)? {
   @holds.first_where(hold => hold.reader == reader)?.pair
 }
 
+fn Model.find_entry(self, reader: Int, applications: [Int]) -> Int? {
+  @register.find_where(entry => entry.reader == reader and entry.applications == applications)
+}
+
+fn Model.has_conflict(self, reader: Int, number: Int) -> Bool {
+  @find_entry(reader, [number]) is not none
+}
+
+fn Model.passes_left(self, reader: Int) -> Int {
+  max(
+    @allowance - @register.count(entry => entry.reader == reader and entry.applications.size == 2),
+    0,
+  )
+}
+
 fn Model.may_judge(self, reader: Int, pair: (Int, Int)) -> Bool {
   (a, b) = pair
   not @revoked.has(reader)
-    and not @conflicts.has((reader, a))
-    and not @conflicts.has((reader, b))
+    and not @has_conflict(reader, a)
+    and not @has_conflict(reader, b)
+    and @find_entry(reader, [a, b]) is none
     and not @votes.has(Vote { reader, winner: a, loser: b })
     and not @votes.has(Vote { reader, winner: b, loser: a })
 }
@@ -162,15 +186,81 @@ fn Model.vote(edit self, contest: Contest, vote: Vote) {
   status = contest.readers[vote.reader].vote(vote.winner, vote.loser).status()
   expect status == if @revoked.has(vote.reader) { 401 } else if held is none { 409 } else { 204 }
   _ = @holds.remove(held else return)
+  expect not @ever_voted.has((vote.reader, pair))
+  @ever_voted.add((vote.reader, pair))
   @votes.push(vote)
   for number in [vote.winner, vote.loser] { @known.push((vote.reader, number)) }
 }
 
 fn Model.add_conflict(edit self, contest: Contest, reader: Int, number: Int) {
   contest.add_conflict(number, contest.readers[reader])
-  @conflicts.push((reader, number))
+  @note_conflict(reader, number, "administrator", "")
+}
+
+fn Model.note_conflict(edit self, reader: Int, number: Int, by: Str, reason: Str) {
+  if @has_conflict(reader, number) { return }
+
+  count = @votes.size
   @votes.retain(vote => vote.reader != reader or not [vote.winner, vote.loser].has(number))
   @holds.retain(hold => hold.reader != reader or not [hold.pair.0, hold.pair.1].has(number))
+  @register.push(Entry {
+    reader,
+    applications: [number],
+    by,
+    reason,
+    struck_votes: @votes.size < count,
+  })
+}
+
+fn Model.declare(edit self, contest: Contest, reader: Int, number: Int) {
+  reason = "at {@now}"
+  reply = contest.readers[reader].declare(number, reason)
+  if @revoked.has(reader) {
+    expect reply.status() == 401
+  } else if @standing().1.is_empty() and not @has_conflict(reader, number) {
+    expect refusal(reply) == (409, "round_finished")
+  } else {
+    expect reply.status() == 204
+    @note_conflict(reader, number, "reader", reason)
+  }
+}
+
+fn Model.take_back(edit self, contest: Contest, reader: Int, number: Int) {
+  reply = contest.take_back(number, contest.readers[reader].id)
+  found = @find_entry(reader, [number])
+  if found is some(at) and @register[at].struck_votes {
+    expect refusal(reply) == (409, "votes_struck")
+  } else {
+    expect reply.status() == 204
+    _ = @register.remove(found else return)
+  }
+}
+
+fn Model.pass(edit self, contest: Contest, reader: Int, one: Int, other: Int) {
+  (low, high, reason) = (min(one, other), max(one, other), "at {@now}")
+  reply = contest.readers[reader].pass(one, other, reason)
+  if @revoked.has(reader) {
+    expect reply.status() == 401
+  } else if @held_by(reader) != (low, high) {
+    expect refusal(reply) == (409, "not_your_pair")
+  } else if @passes_left(reader) == 0 {
+    expect refusal(reply) == (409, "no_passes_left")
+  } else {
+    expect reply.status() == 204
+    @holds.retain(hold => hold.reader != reader)
+    @register.push(Entry {
+      reader,
+      applications: [low, high],
+      by: "reader",
+      reason,
+      struck_votes: false,
+    })
+  }
+}
+
+fn Model.forget_passes(edit self, contest: Contest, reader: Int) {
+  expect contest.forget_passes(contest.readers[reader].id).status() == 204
+  @register.retain(entry => entry.reader != reader or entry.applications.size == 1)
 }
 
 fn Model.revoke(edit self, contest: Contest, reader: Int) {
@@ -257,6 +347,27 @@ fn Model.compare_matches(self, contest: Contest) {
   expect json.decode<Matches>(admin().get("{contest.path}/matches").body).matches == matches
 }
 
+fn Model.compare_register(self, contest: Contest) {
+  expect contest.register() == @register.map(entry => Recusal {
+    kind: if entry.applications.size == 1 { "conflict" } else { "pass" },
+    reader: contest.readers[entry.reader].id,
+    name: "Reader {entry.reader}",
+    applications: entry.applications,
+    by: entry.by,
+    reason: entry.reason,
+    struck_votes: entry.struck_votes,
+  })
+}
+
+fn Model.compare_own_view(self, contest: Contest, reader: Int) {
+  if @revoked.has(reader) { return }
+
+  running = List.filled_by(@size, i => i + 1).filter(number => not @withdrawn.has(number))
+  expect contest.readers[reader].titles()
+    == running.map(number => Titled { number, conflict: @has_conflict(reader, number) })
+  expect contest.readers[reader].passes_left() == @passes_left(reader)
+}
+
 // Takes back the pairs that are no longer needed, and then compares all that the administrator
 // sees.
 fn Model.end_step(edit self, contest: Contest) {
@@ -267,6 +378,7 @@ fn Model.end_step(edit self, contest: Contest) {
 
   @compare_shortlist(contest)
   @compare_matches(contest)
+  @compare_register(contest)
 }
 
 // A small round gets to its end, in a wide one readers have a choice of pairs, and in a slow one
@@ -288,10 +400,10 @@ fn play_round(kind: Kind, seed: Int) {
   contest.start()
   model.end_step(contest)
 
-  for _ in 0..140 {
+  for _ in 0..185 {
     model.pass_time(edit rng)
     (reader, number) = (rng.below(model.readers), rng.below(size) + 1)
-    match rng.below(60) {
+    match rng.below(79) {
       0 | 1 => {
         contest.withdraw(number)
         model.withdrawn.push_unique(number)
@@ -305,6 +417,22 @@ fn play_round(kind: Kind, seed: Int) {
       11 | 12 => model.revoke(contest, reader)
       13..=15 => model.replace_token(edit contest, reader)
       16 => model.add_reader(edit contest)
+      17 | 18 => model.declare(contest, reader, number)
+      19 => model.take_back(contest, reader, number)
+      20..=22 => if rng.choice(model.register) is some(entry) {
+        model.take_back(contest, entry.reader, entry.applications[0])
+      }
+      23 => model.pass(contest, reader, number, number % size + 1)
+      24..=29 => {
+        model.ask(contest, reader)
+        if model.held_by(reader) is some((a, b)) { model.pass(contest, reader, b, a) }
+      }
+      30 | 31 => model.forget_passes(contest, reader)
+      32 => {
+        model.allowance = rng.below(4)
+        contest.allow_passes(model.allowance)
+      }
+      33..=35 => model.compare_own_view(contest, reader)
       else => {
         model.ask(contest, reader)
         if rng.below(100) < kind.prompt and model.held_by(reader) is some((a, b)) {
@@ -319,7 +447,7 @@ fn play_round(kind: Kind, seed: Int) {
 }
 
 test "the server agrees with the model at every step of a random round" {
-  set_time_limit(120s)
+  set_time_limit(5m)
   (kind, seed) = (each(Kind.all), each(0..40))
   with_server(() => play_round(kind, seed))
 }
