@@ -90,6 +90,15 @@ fn list_titles(caller: SignedIn<Text>, request: Request) -> Titles {
 
 // Enough for a reader to find their conflicts.
 pub fn titles_for(state: State, reader: Str) -> Titles {
+  // Each is in the running in their own round, and is marked for their own conflict and no other.
+  claim if succeeds {
+    state.readers.row(reader) is some(asker) and every one in result.applications {
+      state.applications.row((asker.round, one.number))?.title == one.title
+        and not state.has_withdrawn(asker.round, one.number)
+        and one.conflict == (state.conflicts.row((asker.round, one.number, reader)) is not none)
+    }
+  }
+
   round = access.signed_in_reader(state, reader).round
   running =
     state.applications.all().under(round).to_list().filter(((_, row)) => not row.is_withdrawn())

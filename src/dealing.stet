@@ -73,6 +73,7 @@ spec fn has_seat_for(state: State, key: BallotKey, reader: Str, now: Moment) -> 
       or ballot.holders.has(reader))
     and state.conflicts.row((key.0, key.1.low, reader)) is none
     and state.conflicts.row((key.0, key.1.high, reader)) is none
+    and state.passes.row((key.0, reader, key.1)) is none
 }
 
 spec fn how_many_known(state: State, key: BallotKey, reader: Str) -> Int {

@@ -9,6 +9,10 @@ pub spec fn State.backs(self, key: BallotKey, reader: Str, number: Int) -> Bool 
     or (number == key.1.high and ballot.for_high.has(reader))
 }
 
+pub spec fn State.has_vote(self, key: BallotKey, reader: Str) -> Bool {
+  @ballots.row(key) is some(ballot) and (ballot.for_low.has(reader) or ballot.for_high.has(reader))
+}
+
 pub spec fn State.holds(self, key: BallotKey, reader: Str) -> Bool {
   @ballots.row(key) is some(ballot) and ballot.holders.has(reader)
 }

@@ -6,7 +6,7 @@ import server/http { Request, Response, SignedIn }
 import server/verbs { Verbs }
 import ./access { Admin }
 import ./bracket { Pair }
-import ./state { database, Pass, Reason, State }
+import ./state { BallotKey, database, is_match, Pass, PassKey, Reason, State }
 import ./tournament
 
 pub fn add_routes(edit router: http.Router<Text>) {
@@ -26,6 +26,37 @@ fn pass(caller: SignedIn<Text>, request: Request, new: NewPass) -> Response {
 }
 
 pub fn pass_for(edit state: State, reader: Str, one: Int, other: Int, entry: Pass) {
+  // It's accepted exactly when the reader holds that pair and has some of their allowance left.
+  claim every key: BallotKey {
+    if (old state).readers.row(reader) is some(passer)
+        and (old state).rounds.row(passer.round) is some(rules)
+        and is_match(key, passer.round, one, other) {
+      succeeds
+        == ((old state).holds(key, reader)
+          and (old state).passes.count_in(:under((passer.round, reader))) < rules.passes_per_reader)
+    }
+  }
+
+  // The pass is noted, and their seat is freed.
+  claim every key: BallotKey {
+    if succeeds
+        and state.readers.row(reader) is some(passer)
+        and is_match(key, passer.round, one, other) {
+      state.passes.row((key.0, reader, key.1)) == entry and not state.holds(key, reader)
+    }
+  }
+
+  // It isn't a vote or a reading, and takes nobody else's seat.
+  claim identical(state, State { ..old state, ballots: state.ballots, passes: state.passes })
+  claim every key: BallotKey {
+    every voter: Text {
+      (voter == reader or state.holds(key, voter) == (old state).holds(key, voter))
+        and every number: Int {
+          state.backs(key, voter, number) == (old state).backs(key, voter, number)
+        }
+    }
+  }
+
   round = access.signed_in_reader(state, reader).round
   pair = Pair.of(one, other) else fail not_your_pair()
   var ballot = state.ballots.get((round, pair)) else fail not_your_pair()
@@ -55,5 +86,12 @@ fn forget(admin: Admin, request: Request, round: Str, reader: Str) -> Response {
 }
 
 fn forget_all(edit state: State, round: Str, reader: Str) {
+  // No vote changes, and nor does anyone else's pass.
+  claim identical(state, State { ..old state, passes: state.passes })
+  claim every key: PassKey {
+    state.passes.row(key)
+      == if key.0 == round and key.1 == reader { none } else { (old state).passes.row(key) }
+  }
+
   _ = state.passes.remove_range(:under((round, reader)))
 }

@@ -2,11 +2,15 @@
 // voted on it. There's a proof for each route that a reader may call, so add one for any new route.
 // Nothing calls this code.
 import error
+import ./applications
 import ./ballot { Ballot }
 import ./bracket { Pair }
+import ./conflicts
 import ./judging { Vote }
+import ./passes
 import ./readers
-import ./state { BallotKey, State }
+import ./state { BallotKey, Pass, State }
+import ./tournament
 
 // A refusal could give a tally away too, so it's compared like any other reply.
 type Outcome<T> = replied(T) | refused(error.Error)
@@ -70,5 +74,63 @@ pub fn vote_hides_votes(edit state: State, swap: Swap, cast: Vote, now: Moment) 
   // allow(lost-edit): only the reply matters
   before = outcome(() => judging.count_vote(edit original, swap.reader, cast, now))
   after = outcome(() => judging.count_vote(edit state, swap.reader, cast, now))
+  proof_only(identical(before, after))
+}
+
+pub fn titles_hide_votes(edit state: State, swap: Swap) -> ProofOnly<Bool> fails nothing {
+  claim result
+
+  before = outcome(() => applications.titles_for(state, swap.reader))
+  state.ballots.put(swap.key, swap.other)
+  after = outcome(() => applications.titles_for(state, swap.reader))
+  proof_only(identical(before, after))
+}
+
+// This covers a conflict with any application, including a side of the pair that they hold.
+pub fn conflict_hides_votes(
+  edit state: State,
+  swap: Swap,
+  number: Int,
+  entry: conflicts.Entry,
+) -> ProofOnly<Bool> fails nothing {
+  claim result
+
+  if not swap.fits(state) { return proof_only(true) }
+
+  var original = copy state
+  state.ballots.put(swap.key, swap.other)
+  if state.readers.get(swap.reader) is some(declarer) {
+    // No route removes a round.
+    if not state.rounds.has(declarer.round) { return proof_only(true) }
+
+    // The reply depends on whether the round is finished, and a match that's held is open.
+    prove state.is_open(swap.key) and original.is_open(swap.key)
+    prove tournament.is_status_of(state, declarer.round, :finished)
+      == tournament.is_status_of(original, declarer.round, :finished)
+  }
+
+  // allow(lost-edit): only the reply matters
+  before = outcome(() => conflicts.declare_for(edit original, swap.reader, number, entry))
+  after = outcome(() => conflicts.declare_for(edit state, swap.reader, number, entry))
+  proof_only(identical(before, after))
+}
+
+pub fn pass_hides_votes(
+  edit state: State,
+  swap: Swap,
+  one: Int,
+  other: Int,
+  entry: Pass,
+) -> ProofOnly<Bool> fails nothing {
+  claim result
+
+  if not swap.fits(state) { return proof_only(true) }
+
+  var original = copy state
+  state.ballots.put(swap.key, swap.other)
+
+  // allow(lost-edit): only the reply matters
+  before = outcome(() => passes.pass_for(edit original, swap.reader, one, other, entry))
+  after = outcome(() => passes.pass_for(edit state, swap.reader, one, other, entry))
   proof_only(identical(before, after))
 }

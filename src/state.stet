@@ -299,6 +299,8 @@ pub State is saved_state.Stored {
 
     if not tx.skips_proof {
       proved require if before.has_no_conflicted_judge() { after.has_no_conflicted_judge() }
+      proved require if before.has_no_passed_judge() { after.has_no_passed_judge() }
+      proved require if before.has_no_conflicted_judge() { gives_no_second_vote(before, after) }
       proved require if before.opens_just_needed_matches() { after.opens_just_needed_matches() }
       proved require if before.has_no_withdrawn_entrant() { after.has_no_withdrawn_entrant() }
     }
@@ -329,7 +331,38 @@ pub spec fn State.has_no_conflicted_judge(self) -> Bool {
   }
 }
 
+// Nobody who has a vote on a pair, or holds it, has a pass on it.
+pub spec fn State.has_no_passed_judge(self) -> Bool {
+  every key: BallotKey {
+    every reader: Text {
+      if @has_vote(key, reader) or @holds(key, reader) {
+        @passes.row((key.0, reader, key.1)) is none
+      }
+    }
+  }
+}
+
+// The reader has a vote on the pair, or a conflict with a side that struck out votes of theirs.
+spec fn State.is_done_with(self, key: BallotKey, reader: Str) -> Bool {
+  @has_vote(key, reader)
+    or @conflicts.row((key.0, key.1.low, reader))?.struck_votes == true
+    or @conflicts.row((key.0, key.1.high, reader))?.struck_votes == true
+}
+
+// A reader who has voted on a pair is done with it for good, so they never again hold it, which a
+// vote needs.
+spec fn gives_no_second_vote(before: State, after: State) -> Bool {
+  every key: BallotKey {
+    every reader: Text {
+      if before.is_done_with(key, reader) {
+        after.is_done_with(key, reader) and not after.holds(key, reader)
+      }
+    }
+  }
+}
+
 pub proof fn new_state_is_valid() {
+  claim State {}.has_no_passed_judge()
   claim State {}.has_no_conflicted_judge()
   claim State {}.opens_just_needed_matches()
   claim State {}.has_no_withdrawn_entrant()
