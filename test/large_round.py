@@ -73,6 +73,30 @@ def play():
     return call("GET", f"{path}/shortlist")
 
 
+def register():
+    entries, cursor = [], ""
+    while cursor is not None:
+        page = call("GET", f"{path}/recusals?from={cursor}")
+        entries, cursor = entries + page["recusals"], page.get("next")
+    return [(entry["reader"], entry["applications"], entry["reason"]) for entry in entries]
+
+
+def recuse():
+    """One reader uses the largest allowance, and another has a conflict with every application."""
+    passer, declarer, reason, entered = readers[0], readers[1], longest["title"], []
+    call("PATCH", path, {"passes_per_reader": 100})
+    for left in range(100, -1, -1):
+        pair = [one["number"] for one in call("POST", "/next", token=passer["token"])["pair"]]
+        call("POST", "/passes", {"pair": pair, "reason": reason}, passer["token"], 204 if left else 409)
+        entered += [(passer["id"], pair, reason)] if left else []
+    for number in best_first:
+        call("POST", "/conflicts", {"application": number, "reason": reason}, declarer["token"], 204)
+        entered.append((declarer["id"], [number], reason))
+    titles = call("GET", "/applications", token=declarer["token"])["applications"]
+    assert [one["conflict"] for one in titles] == [True] * APPLICATIONS
+    return entered
+
+
 def numbers(shortlist):
     return [place["number"] for place in shortlist["places"]]
 
@@ -98,7 +122,12 @@ try:
     assert len(call("GET", f"{path}/readers")["readers"]) == READERS
 
     call("POST", f"{path}/start")
+    entered = recuse()
     restart()
+    assert register() == entered
+    call("DELETE", f"{path}/readers/{readers[0]['id']}/passes", status=204)
+    call("DELETE", f"{path}/applications/{best_first[0]}/conflicts/{readers[1]['id']}", status=204)
+    assert register() == entered[101:]
     assert call("GET", f"{path}/matches?status=short_of_readers")["matches"] == []
     shortlist = play()
     assert numbers(shortlist) == best_first[:LENGTH]
