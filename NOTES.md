@@ -2,10 +2,10 @@
 
 ## Open questions about the spec
 - **Did a conflict that was stored before the register strike out a vote?** That wasn't recorded, so
-  it's worked out from what the reader had voted on, and that is nearly always exact. The doubt is
-  when an earlier conflict of theirs may have struck out all of their votes on the application, and it
-  has met another that they had voted on. It then counts as `struck_votes` and stays, since a wrong
-  guess the other way would let them vote twice.
+  it's worked out from the applications that the reader had voted on, and the times of their conflicts.
+  That leaves one doubt: whether another conflict of theirs had already struck out all of their votes on
+  the application. If the stored rows can't show that, it counts as `struck_votes` and stays, since a
+  wrong guess the other way would let them vote twice.
 
 ## Rules that must always hold
 1. Nobody judges an application that they have a conflict with.

@@ -2,7 +2,7 @@
 import server/rules
 import ./state { ConflictKey, database, State }
 
-const batch_size = 5_000
+const batch_size = 2_000
 
 // Gives each an id, oldest first, and works out whether it struck out a vote. That's only known
 // while the other rows are as they were, so call this before serving. It goes on after a crash.

@@ -5,7 +5,10 @@
 // - Fall: Ann voted 1 over 2, and her conflicts with 2 and then 1 were entered. Bo was handed 1 and
 //   2, and his conflict with 1 was entered.
 import server/scenarios { kill, start }
+import ./ballot { Ballot }
+import ./bracket { Pair }
 import ./scenes { Contest, admin, new_reader, refusal, with_files }
+import ./state { Conflict }
 
 with scenarios
 
@@ -69,4 +72,27 @@ test "an old round allows three passes" {
   with_old_data(() => {
     expect admin().get(old_round(0).path).int_at("passes_per_reader") == 3
   })
+}
+
+// Ann has voted on 1, 2 and 3, and her conflict with 1 was entered at minute 0.
+fn struck_by_second(met: [Pair], minute: Int) -> Bool {
+  var state = State {}
+  for pair in met { state.ballots.put(("spring", pair), Ballot(3)) }
+  for number in 1..=3 {
+    state.readings.put(("spring", number, "ann"), Moment.epoch())
+  }
+
+  for (number, at) in [(1, Moment.epoch()), (2, Moment.epoch() + 1m * minute)] {
+    conflict = Conflict { id: "", by: :administrator, reason: "", at, struck_votes: false }
+    state.conflicts.put(("spring", number, "ann"), conflict)
+  }
+
+  incomplete(state).has((("spring", 2, "ann"), true))
+}
+
+test "an old conflict counts as having struck out a vote whenever it may have" {
+  first = Pair { low: 1, high: 2 }
+  expect not struck_by_second([first, Pair { low: 2, high: 4 }], minute: 1)
+  expect struck_by_second([first, Pair { low: 2, high: 3 }], minute: 1)
+  expect struck_by_second([first], minute: 0)
 }
