@@ -11,6 +11,9 @@ later place, it replays only the matches on the last winner's path.
     tmp/main
 
 It listens on 127.0.0.1:8080, or on `HOST` and `PORT`, and keeps its data in data/, or in `DATA`.
+Data from before the register of recusals is upgraded at the first start, and an earlier build can't
+open it after that, so take a backup.
+
 `ADMIN_TOKEN` needs at least 16 bytes. In another shell, with the same token exported:
 
 ```sh
@@ -45,27 +48,33 @@ header within a day isn't done again, except for `POST /next`, which ignores tha
 
 | The administrator | |
 |-|-|
-| `POST /rounds` | `title`, `shortlist_length`, and optionally `panel_size` (odd, 3 by default) and `head_start_minutes` (60) |
+| `POST /rounds` | `title`, `shortlist_length`, and optionally `panel_size` (odd, 3 by default), `head_start_minutes` (60) and `passes_per_reader` (3) |
 | `GET /rounds`, `GET /rounds/R` | A round's `status` is `not_started`, `judging` or `finished` |
-| `PATCH /rounds/R` | A new `shortlist_length`, at any time |
+| `PATCH /rounds/R` | A new `shortlist_length`, `passes_per_reader` or both, at any time |
 | `POST /rounds/R/applications` | `title`, and optionally `summary`. They're numbered from 1 |
 | `GET /rounds/R/applications`, `GET /rounds/R/applications/N` | The second also has the summary and the conflicts |
 | `POST /rounds/R/applications/N/withdraw` | Withdraws it for good |
-| `PUT /rounds/R/applications/N/conflicts/READER` | Enters a conflict for good, and strikes out that reader's votes on it |
+| `PUT /rounds/R/applications/N/conflicts/READER` | Enters a conflict, and strikes out that reader's votes on it |
+| `DELETE /rounds/R/applications/N/conflicts/READER` | Takes a conflict back, whoever entered it. It gets 409 `votes_struck` if the conflict struck out a vote |
 | `POST /rounds/R/readers`, `GET /rounds/R/readers` | `name`. The reply has their `id`, and their `token`, which is shown only once |
 | `POST`, `DELETE /rounds/R/readers/READER/token` | Replaces or revokes their token |
+| `DELETE /rounds/R/readers/READER/passes` | Forgets their passes, so they have the full allowance and may be handed those pairs |
+| `GET /rounds/R/recusals` | Each conflict and pass that stands, oldest first, with its `kind`, `reader`, `name`, `applications`, `by`, `reason`, `at` and `struck_votes` |
 | `POST /rounds/R/start` | Fixes the bracket, and starts handing out pairs |
 | `GET /rounds/R/shortlist` | The places decided so far, and every settled comparison |
 | `GET /rounds/R/matches` | Who voted how. `?status=` is `open`, `settled`, `not_needed` or `short_of_readers`, which means that the round needs another reader |
 
 | A reader | |
 |-|-|
-| `GET /me` | Their name, and their round's title |
+| `GET /me` | Their name, their round's title and their `passes_left` |
+| `GET /applications` | The `number` and `title` of each that hasn't withdrawn, and whether they have a `conflict` with it |
+| `POST /conflicts` | `application`, and optionally `reason`. It does what the administrator's entry does, but a new one gets 409 `round_finished` once the round is |
 | `POST /next` | `status` is `compare`, with the `pair` and `held_until`, or else `wait`, `not_started` or `finished` |
 | `POST /votes` | `winner` and `loser`, by number. It gets 409 `already_voted` or `not_your_pair` unless they hold that pair |
+| `POST /passes` | `pair`, as two numbers, and optionally `reason`. It gives back the pair that they hold, or gets 409 `not_your_pair` or `no_passes_left` |
 
-A round has at most 2,000 applications, 1,000 readers, a panel of 99 and a head start of a week. A
-title or a name has up to 200 characters, and a summary up to 20,000.
+A round has at most 2,000 applications, 1,000 readers, a panel of 99, a head start of a week and 100
+passes for each reader. A title, a name or a reason has up to 200 characters, and a summary up to 20,000.
 
 ## What's proved, and what's only tested
 
@@ -76,7 +85,9 @@ tested.
 Proved for every route:
 - No reader ever has a vote on, or holds, a pair with an application that they have a conflict with.
 - A reader has at most one vote on a pair, and can only cast it themselves, while they hold the pair.
-  Only a conflict removes it, and a conflict is never taken back.
+  Only a conflict removes it. That conflict is never taken back, so they never hold the pair again. For
+  a vote that was struck out before there was a register, finding its conflict is only tested.
+- While a reader's pass stands, they have no vote on that pair and don't hold it.
 - A match has a winner exactly when one side has more than half of the round's panel, and the vote
   that makes that majority closes it. No more readers hold a pair than the fewest votes that could
   settle it.
@@ -87,6 +98,17 @@ Proved for every route:
 Proved of counting a vote:
 - It's accepted exactly when the reader holds that pair. It counts for the application that the
   request named the winner, and changes no other vote.
+
+Proved of conflicts and passes:
+- A reader's conflict is accepted exactly when the application is in their round, and either it's a
+  repeat or the round isn't finished. A repeat changes nothing.
+- A new conflict is marked `struck_votes` exactly when the reader had a vote on that application. Taking
+  one back is refused exactly when it's so marked, and changes nothing else.
+- A pass is accepted exactly when the reader holds that pair and has fewer passes than the round allows.
+  It frees their seat and nobody else's, and changes no vote and nothing that they know.
+- Forgetting a reader's passes removes all of theirs, and changes nothing else.
+- Each application in a reader's list is in their round and hasn't withdrawn, and is marked exactly when
+  they have a conflict with it. That none is missing, and their order, are only tested.
 
 Proved of the shortlist, for any stored votes and withdrawals:
 - Every round has one.
@@ -112,10 +134,10 @@ Proved of a reader's next pair (noting what they know is only tested):
 - Handing it over takes no pair from a reader who has had it for less than 48 hours.
 - The reply shows just the two applications of a pair that they hold, each with its own title and summary.
 
-Proved of a reader's three routes (src/privacy.stet):
+Proved of a reader's six routes (src/privacy.stet):
 - While they hold a pair, no reply or refusal depends on how anyone else voted on it. That trusts each
   handler to send what it's given. It doesn't cover how long a reply takes, losing a hold that has
-  lapsed, or what they're handed after they vote.
+  lapsed, or what they're sent once they've given up the pair.
 
 Checked by the store at every change, and not proved:
 - A reader holds only one pair, only in their own round, and only while they have a token.
@@ -125,9 +147,12 @@ Only tested:
   lapsed hold goes first, revoked readers, and the list of matches with its `short_of_readers`. Random
   rounds are compared at each step with a slow model, which says exactly which pair each reader is
   handed (src/model.tests).
+- The register and `passes_left`, which are compared with that model too, and that no reader is shown
+  another's conflicts or passes.
+- The upgrade of old data, on a store that the earlier build wrote (src/old_conflicts.tests).
 - That a whole round takes no more matches than a knockout needs, and none whose result follows from
   the others. Neither holds once a late conflict has struck out a majority (NOTES.md).
 - That a reader who doesn't hold a pair can't tell which side is ahead in it (src/privacy.tests).
 - Who may call which route, that other valid requests are accepted, and what the other replies say.
-- That an acknowledged vote survives crashes, disk faults and calls that overlap.
+- That an acknowledged vote or pass survives crashes, disk faults and calls that overlap.
 - The largest rounds, on the built server (test/large_round.py and slow/largest_rounds.sh).
