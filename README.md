@@ -68,7 +68,7 @@ header within a day isn't done again, except for `POST /next`, which ignores tha
 |-|-|
 | `GET /me` | Their name, their round's title and their `passes_left` |
 | `GET /applications` | The `number` and `title` of each that hasn't withdrawn, and whether they have a `conflict` with it |
-| `POST /conflicts` | `application`, and optionally `reason`. It does what the administrator's entry does, but a new one gets 409 `round_finished` once the round is |
+| `POST /conflicts` | `application`, and optionally `reason`. It does what the administrator's entry does, but in a finished round a new one gets 409 `round_finished` |
 | `POST /next` | `status` is `compare`, with the `pair` and `held_until`, or else `wait`, `not_started` or `finished` |
 | `POST /votes` | `winner` and `loser`, by number. It gets 409 `already_voted` or `not_your_pair` unless they hold that pair |
 | `POST /passes` | `pair`, as two numbers, and optionally `reason`. It gives back the pair that they hold, or gets 409 `not_your_pair` or `no_passes_left` |
