@@ -1,17 +1,24 @@
 # Notes
 
 ## Open questions about the spec
-- **Did a conflict that was stored before the register strike out a vote?** That wasn't recorded, so
-  it's worked out from the applications that the reader had voted on, and the times of their conflicts.
-  That leaves one doubt: whether another conflict of theirs had already struck out all of their votes on
-  the application. If the stored rows can't show that, it counts as `struck_votes` and stays, since a
-  wrong guess the other way would let them vote twice.
+- **What if a smaller panel would give both sides a majority?** At 2–2, a panel of 3 would have two
+  winners, which rule 3 forbids, and no vote may be dropped. So that match alone gets the smallest panel
+  on which they can't both have one, and shows it as its `panel_size`. That's 5 for 2–2, where the next
+  vote decides, and for 3–2, which is settled at once.
+- **Should a smaller panel settle a match whose side has withdrawn?** It does, since the new size goes
+  for every `not_needed` match. But that can change places, even in a finished round. Say that W beat A,
+  and withdrew while B led it, and A then beat B. If a smaller panel settles B over W, the three are in a
+  circle and B goes ahead of A, as it would have with that panel from the start. The other choice is to
+  leave such a match with its old panel.
+- **Who gives up a pair when a smaller panel has too few seats for its holders?** Those who have held it
+  longest, as when a hold lapses, even within their 48 hours. It costs them no pass.
 
 ## Rules that must always hold
 1. Nobody judges an application that they have a conflict with.
 2. Nobody votes twice on a pair, even if their first vote was struck out. So a conflict that struck out
    a vote is never taken back.
-3. A match closes as soon as one side holds a majority of the full panel, and no sooner.
+3. A match closes as soon as one side holds a majority of its full panel, and no sooner. The two sides
+   never both hold one.
 4. Withdrawing an application preserves every settled comparison between the others.
 5. Nobody is asked for a comparison that the shortlist doesn't need, and each that it needs is open.
    After a late conflict, it needs each match that the bracket comes to, even if others imply its result.
@@ -24,10 +31,17 @@
 9. While a reader's pass stands, they never hold or vote on that pair.
 10. Passing, forgetting passes and taking back a conflict change no vote.
 11. No reader is shown another's conflicts or passes.
+12. Changing the panel size changes no vote.
+13. Changing the panel size never reopens a settled match, or changes its result.
 
 ## Other rules that a user would notice
 - The full panel is an odd number of seats on each match, which the administrator chooses for the
   round. Conflicts and passes never shrink it, so a match that runs out of readers waits for another.
+- A new panel size goes for every later match, and for each that isn't settled, whose votes still count.
+  If they're a majority of the new panel, the match is settled at once, even if it was `not_needed`.
+- A match's panel changes only when the administrator sends a `panel_size` while it isn't settled, even
+  the size that the round already has. So a match that a conflict reopens has the panel that it had.
+- A larger panel takes no pair from anyone, and no change of size begins an open match's head start again.
 - A conflict that comes after the reader has voted strikes out their votes on that application, and a
   match that loses its majority is played on. That can change places that were already decided, so
   once a round is finished, only the administrator may enter a new one.
@@ -36,18 +50,22 @@
 - Repeating a conflict changes nothing, not even its reason or who entered it.
 - If a reader has conflicts with both sides of a pair that they voted on, only the first struck out
   that vote. A conflict that only took back a pair that they held struck out none.
+- A conflict that was stored before the register counts as having struck out a vote, and so stays,
+  whenever the stored rows leave that in doubt.
 - A withdrawn application's settled matches still count. If A beat W and W beat C, then A stays ahead of
   C after W withdraws, and nobody is asked to compare them. W gets no place, and is never handed out again.
 - The bracket is seeded in the order that applications were entered, and takes no more of them once
   the round has started. A withdrawn one still counts toward the round's 2,000.
-- If the settled comparisons go in a circle, which takes a late conflict, the bracket's order decides.
+- If the settled comparisons go in a circle, the bracket's order decides. That takes a late conflict, or
+  a smaller panel that settles a withdrawn application's match.
 - A reader belongs to one round, and can be added at any time. Two readers of a round can't have the
   same name, ignoring case and spaces at either end. Any other spelling counts as another person.
 - A reader sees the titles in their round, and the summaries of only the pair that they hold. They never
   see a tally, a place or another reader.
 - A reader may still work some things out. Being offered a seat can tell them that others disagreed, and
   what they're handed after their vote can tell them who won. If a conflict reopens a match, a reader who
-  met its winner in a later one can tell which side had led, and is favored for the replay.
+  met its winner in a later one can tell which side had led, and is favored for the replay. Keeping or
+  losing a pair when the panel shrinks can tell them whether others agreed, but not on which side.
 - A reader holds one pair at a time, and asking again returns it. After 48 hours another reader may
   take their seat, but until one does, they can still vote or pass. The reader who has held it longest is
   the first to lose it.
