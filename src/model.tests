@@ -318,7 +318,7 @@ fn Model.compare_shortlist(self, contest: Contest) {
 }
 
 data Entrant is json.Json { number: Int, voters: Set<Text> }
-data Match is json.Json { status: Text, pair: List<Entrant>, holders: Set<Text> }
+data Match is json.Json { status: Text, panel_size: Int, pair: List<Entrant>, holders: Set<Text> }
 data Matches is json.Json { matches: List<Match> }
 
 fn Model.status_of(self, pair: (Int, Int)) -> Text {
@@ -339,6 +339,7 @@ fn Model.compare_matches(self, contest: Contest) {
     holds = @holds.filter(hold => hold.pair == pair)
     Match {
       status: @status_of(pair),
+      panel_size: @panel,
       pair: [@entrant(contest, pair.0, pair.1), @entrant(contest, pair.1, pair.0)],
       holders: Set.of(holds.map(hold => contest.readers[hold.reader].id)),
     }

@@ -74,6 +74,12 @@ test "an old round allows three passes" {
   })
 }
 
+test "an old match shows its panel size" {
+  with_old_data(() => {
+    expect admin().get("{old_round(0).path}/matches").int_at("matches.0.panel_size") == 3
+  })
+}
+
 // Ann has voted on 1, 2 and 3, and her conflict with 1 was entered at minute 0.
 fn struck_by_second(met: [Pair], minute: Int) -> Bool {
   var state = State {}

@@ -15,7 +15,13 @@ pub fn add_routes(edit router: http.Router<Text>) {
 type MatchStatus = open | short_of_readers | settled | not_needed
 
 data Entrant is Json { number: Int, voters: List<Text> }
-data Match is Json { status: MatchStatus, pair: List<Entrant>, holders: List<Text> }
+
+data Match is Json {
+  status: MatchStatus,
+  panel_size: Int,
+  pair: List<Entrant>,
+  holders: List<Text>,
+}
 
 data Wanted is http.Query { status: MatchStatus? = none, from: Text = "" }
 data Listing is Json { matches: List<Match>, next: Text? }
@@ -44,7 +50,7 @@ fn list(_: Admin, request: Request, round: Str, wanted: Wanted) -> Listing {
 fn view(pair: Pair, ballot: Ballot, status: MatchStatus) -> Match {
   low = Entrant { number: pair.low, voters: ballot.for_low.keys() }
   high = Entrant { number: pair.high, voters: ballot.for_high.keys() }
-  Match { status, pair: [low, high], holders: ballot.holders.keys() }
+  Match { status, panel_size: ballot.panel_size, pair: [low, high], holders: ballot.holders.keys() }
 }
 
 // A match is short of readers if it would stay open even if all who may judge it backed its leader.
