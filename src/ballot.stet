@@ -23,10 +23,11 @@ pub type Ballot {
 
   // Every vote that has been asked for is needed: even if all of the holders back the leader,
   // that's no more than the smallest majority.
-  claim max(@for_low.size, @for_high.size) + @holders.size <= @panel_size / 2 + 1
+  claim @holders.is_empty()
+    or max(@for_low.size, @for_high.size) + @holders.size <= @panel_size / 2 + 1
 
-  // No more readers vote than the panel has seats, so both sides can't have a majority.
-  claim @for_low.size + @for_high.size <= @panel_size
+  // Both sides can't have a majority, even if the panel has shrunk since they got their votes.
+  claim 2 * min(@for_low.size, @for_high.size) < @panel_size
 
   // A match is closed once a side has a majority, and nobody holds a closed one.
   claim if 2 * max(@for_low.size, @for_high.size) > @panel_size { @open_since is none }
@@ -88,12 +89,31 @@ pub fn Ballot.free_seats(self, now: Moment) -> Int {
 pub fn Ballot.hand_to(edit self, reader: Str, now: Moment) {
   require @free_seats(now) > 0 and not @involves(reader)
 
-  if @holders.size >= @votes_needed() {
-    slowest = @holders.entry_list().min_by(hold => hold.value)?.key else panic("a hold has lapsed")
-    _ = @holders.swap_remove(slowest)
-  }
-
+  if @holders.size >= @votes_needed() { drop_slowest(edit @holders) }
   @holders[reader] = now
+}
+
+fn drop_slowest(edit holders: Map<Text, Moment>) {
+  slowest = holders.entry_list().min_by(hold => hold.value)?.key else panic("someone holds it")
+  _ = holders.swap_remove(slowest)
+}
+
+// The panel that goes for this match when `wanted` is asked for. If both sides would have a
+// majority of that, it's the smallest on which they don't.
+pub fn Ballot.panel_for(self, wanted: PanelSize) -> PanelSize {
+  max(wanted, 2 * min(@for_low.size, @for_high.size) + 1)
+}
+
+// Gives an unsettled match another panel. A smaller one may settle it, or have too few seats for
+// its holders.
+pub fn Ballot.resize(edit self, wanted: PanelSize) {
+  require @winner() is none
+
+  panel_size = @panel_for(wanted)
+  seats = max(panel_size / 2 + 1 - max(@for_low.size, @for_high.size), 0)
+  while @holders.size > seats { drop_slowest(edit @holders) }
+  if seats == 0 { @open_since = none }
+  @panel_size = panel_size
 }
 
 pub fn Ballot.release(edit self, reader: Str) { _ = @holders.swap_remove(reader) }
