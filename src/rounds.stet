@@ -78,22 +78,40 @@ fn show(_: Admin, request: Request, round: Str) -> RoundView {
   database.read(request, state => view(state, round))
 }
 
-data Changes { shortlist_length: ShortlistLength?, passes_per_reader: PassAllowance? }
+data Changes {
+  shortlist_length: ShortlistLength?,
+  panel_size: PanelSize?,
+  passes_per_reader: PassAllowance?,
+}
+
 Changes is Json { null_is_none = false }
 
 fn change(admin: Admin, request: Request, round: Str, changes: Changes) -> Response {
-  if changes.shortlist_length is none and changes.passes_per_reader is none {
-    fail error.bad_request("Send shortlist_length, passes_per_reader or both.")
+  if changes.shortlist_length is none
+      and changes.panel_size is none
+      and changes.passes_per_reader is none {
+    fail error.bad_request(
+      "Send at least one of shortlist_length, panel_size and passes_per_reader."
+    )
   }
 
   database.write(request, admin, (state, tx) => {
-    var rules = state.round(round)
-    if changes.shortlist_length is some(length) { rules.shortlist_length = length }
-    if changes.passes_per_reader is some(allowance) { rules.passes_per_reader = allowance }
-    state.rounds.put(round, rules)
-    tournament.advance(edit state, round, tx.now)
+    apply(edit state, round, changes, tx.now)
     http.json_of(200, view(state, round))
   })
+}
+
+fn apply(edit state: State, round: Str, changes: Changes, now: Moment) {
+  var rules = state.round(round)
+  if changes.shortlist_length is some(length) { rules.shortlist_length = length }
+  if changes.passes_per_reader is some(allowance) { rules.passes_per_reader = allowance }
+  if changes.panel_size is some(size) {
+    rules.panel_size = size
+    tournament.resize_panels(edit state, round, size)
+  }
+
+  state.rounds.put(round, rules)
+  tournament.advance(edit state, round, now)
 }
 
 fn start(admin: Admin, request: Request, round: Str) -> Response {

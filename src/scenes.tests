@@ -113,6 +113,11 @@ pub fn Contest.allow_passes(self, allowance: Int) {
     == 200
 }
 
+pub fn Contest.set_panel(self, size: Int) {
+  reply = admin().patch(@path, json.object().put("panel_size", size).finish())
+  expect reply.status() == 200 and reply.int_at("panel_size") == size
+}
+
 pub fn Contest.forget_passes(self, reader_id: Str) -> Reply {
   admin().delete("{@path}/readers/{reader_id}/passes")
 }

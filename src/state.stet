@@ -259,15 +259,20 @@ pub State is saved_state.Stored {
       tx.keeps_rule("a reader casts only their own vote, on a pair that they hold", own_votes)
     proved require kept_own_votes
 
-    full_panel = rounds.all_changes(
-      before.rounds,
-      (_, was, new) => was is none or was?.panel_size == new?.panel_size,
-    )
-      and ballots.all_changes(before.ballots, ((round, _), was, new) => {
-        new?.panel_size == (was?.panel_size else rounds.get(round)?.panel_size)
-      })
+    full_panel = ballots.all_changes(before.ballots, ((round, _), was, new) => {
+      later = new else return false
+      wanted = rounds.get(round)?.panel_size
+      earlier = was else return later.panel_size == wanted
+      later.panel_size == earlier.panel_size
+        or (earlier.winner() is none
+          and wanted is some(size)
+          and later.panel_size == earlier.panel_for(size))
+    })
 
-    kept_full_panel = tx.keeps_rule("a match has the panel that its round began with", full_panel)
+    kept_full_panel = tx.keeps_rule(
+      "a match gets its panel from its round, and keeps it while it's settled",
+      full_panel,
+    )
     proved require kept_full_panel
 
     withdrawals_stay = applications.all_old_rows(before.applications, row => not row.is_withdrawn())

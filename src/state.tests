@@ -105,13 +105,23 @@ test "a reader casts only their own vote, on a pair that they hold" {
   }).contains("that they hold")
 }
 
-test "a match has the panel that its round began with" {
+test "a match gets its panel from its round" {
   other: BallotKey = ("spring", Pair { low: 1, high: 4 })
   expect broken_by("", state => state.ballots.put(other, Ballot(5))) == ""
   expect broken_by("", state => state.ballots.put(other, Ballot(3))).contains("panel")
+  expect broken_by_ballot("", ballot => ballot.resize(3)).contains("panel")
   expect broken_by("", state => {
     _ = state.rounds.update("spring", round => round.panel_size = 3)
-  }).contains("panel")
+    _ = state.ballots.update(key, ballot => ballot.resize(3))
+  }) == ""
+}
+
+test "a settled match keeps its panel" {
+  var before = midway(), after = midway(), tx = saved_state.fake_tx("", now)
+  _ = before.ballots.update(key, ballot => ballot.resize(1))
+  _ = after.ballots.update(key, ballot => ballot.suspend())
+  saved_state.run_rules(before, after, edit tx)
+  expect (tx.broken_rule?.text() else "").contains("while it's settled")
 }
 
 test "a withdrawal is final" {

@@ -1,6 +1,6 @@
 // Runs a round: keeps open the matches that its shortlist needs, and takes the votes on them.
 import error
-import ./ballot { Ballot, Side }
+import ./ballot { Ballot, PanelSize, Side }
 import ./bracket { Field, Pair, Standing }
 import ./state { BallotKey, is_match, State }
 
@@ -181,6 +181,18 @@ pub fn status(state: State, round: Str) -> Status {
 pub fn start(edit state: State, round: Str, now: Moment) {
   if not state.rounds.update(round, rules => rules.has_started = true) { fail error.not_found() }
   advance(edit state, round, now)
+}
+
+// Gives each of the round's unsettled matches this panel. That may settle some, so call `advance`
+// afterward.
+pub fn resize_panels(edit state: State, round: Str, panel_size: PanelSize) {
+  for key in state.ballots.keys_in(:under(round)) {
+    var ballot = state.ballots.get(key) else panic("the key was just listed")
+    if ballot.winner() is not none { continue }
+
+    ballot.resize(panel_size)
+    state.ballots.put(key, ballot)
+  }
 }
 
 pub fn withdraw(edit state: State, round: Str, number: Int, now: Moment) {
