@@ -114,6 +114,38 @@ test "a conflict that races with the last vote is declared only if it comes firs
   })
 }
 
+test "a vote that races with a smaller panel counts only if it comes first" {
+  with_server(() => {
+    contest = new_contest(applications: 2, readers: 2)
+    [ann, bo] = contest.readers else panic("two readers")
+    contest.start()
+    ann.judge(2, 1)
+    expect bo.next() == (1, 2)
+
+    (vote, _) = simulate(only: [], () => tasks.all(() => bo.vote(1, 2), () => contest.set_panel(1)))
+    shown = admin().get("{contest.path}/matches")
+    expect (
+      vote.status(),
+      shown.int_at("matches.0.panel_size"),
+      shown.int_at("matches.0.pair.0.voters.size"),
+    ) == if contest.places() == [2, 1] { (409, 1, 0) } else { (204, 3, 1) }
+  })
+}
+
+test "whatever fails, a round and its matches change their panel together" {
+  with_server(() => {
+    contest = new_contest(applications: 2, readers: 1)
+    contest.start()
+    contest.readers[0].judge(2, 1)
+    reply = simulate(() => admin().patch(contest.path, `{"panel_size":1}`))
+
+    size = admin().get(contest.path).int_at("panel_size")
+    if reply.end is :status(200) { expect size == 1 }
+    expect admin().get("{contest.path}/matches").int_at("matches.0.panel_size") == size
+    expect contest.places().size == if size == 1 { 2 } else { 0 }
+  })
+}
+
 test "whatever fails, an acknowledged pass is kept, and its seat is freed with it" {
   with_server(() => {
     contest = new_contest(applications: 2, readers: 2)

@@ -74,9 +74,12 @@ test "an old round allows three passes" {
   })
 }
 
-test "an old match shows its panel size" {
+test "an old match shows its panel size, and can take another" {
   with_old_data(() => {
-    expect admin().get("{old_round(0).path}/matches").int_at("matches.0.panel_size") == 3
+    (spring, fall) = (old_round(0), old_round(1))
+    spring.set_panel(5)
+    expect admin().get("{spring.path}/matches").int_at("matches.0.panel_size") == 5
+    expect admin().get("{fall.path}/matches").int_at("matches.0.panel_size") == 3
   })
 }
 

@@ -83,3 +83,27 @@ test "a reader who holds a pair can't tell whether the others agree, whatever th
     expect cy.pass(1, 2).status() == if may_pass { 204 } else { 409 }
   })
 }
+
+test "losing or keeping a pair when the panel shrinks doesn't show which side is ahead" {
+  set_time_limit(5m)
+  two_worlds.run(with_server, worlds => {
+    contest = new_contest(applications: 2, readers: 3, panel: 5)
+    [ann, bo, cy] = contest.readers else panic("three readers")
+    contest.start()
+    for reader in contest.readers { expect reader.next() == (1, 2) }
+
+    _ = worlds.secretly_either(
+      owner: admin(),
+      outsiders: [bo.client, cy.client],
+      () => ann.vote(1, 2),
+      () => ann.vote(2, 1),
+    )
+
+    contest.set_panel(3)
+    expect [bo, cy].count(reader => reader.next() is none) == 1
+
+    // These are refused, so that the holder still has the pair for what's tried after the scene.
+    contest.allow_passes(0)
+    for reader in [bo, cy] { expect reader.pass(1, 2).status() == 409 }
+  })
+}

@@ -1,5 +1,5 @@
-import server/scenarios { anonymous, kill }
-import ./scenes { Contest, admin, new_contest, new_round, with_server }
+import server/scenarios { anonymous, kill, move_clock }
+import ./scenes { Contest, admin, new_contest, new_round, refusal, with_server }
 
 with scenarios
 
@@ -228,5 +228,73 @@ test "only the administrator changes the panel, to an odd number from 1 to 99" {
       admin().patch(contest.path, `{"panel_size":5,"shortlist_length":2,"passes_per_reader":0}`)
     expect reply.status() == 200 and settings_in(reply) == (5, 2, 0)
     expect settings_in(admin().get(contest.path)) == (5, 2, 0)
+  })
+}
+
+test "a smaller panel settles a match at once, takes back its pair and opens the next" {
+  with_server(() => {
+    contest = new_small_contest(panel: 5, applications: 3)
+    [ann, bo, cy] = contest.readers else panic("three readers")
+    contest.start()
+    for reader in [ann, bo] { reader.judge(3, 2) }
+    expect cy.next() == (2, 3)
+
+    contest.set_panel(1)
+    kill()
+    scenarios.start([])
+    expect matches_of(contest) == ["1 v 3: open, panel 1, 0-0", "2 v 3: settled, panel 1, 0-2"]
+    expect refusal(cy.vote(2, 3)) == (409, "not_your_pair")
+  })
+}
+
+test "a tie that's too large for the new panel is settled by one more vote" {
+  with_server(() => {
+    contest = new_small_contest(panel: 7, readers: 5)
+    contest.start()
+    for reader in contest.readers[..2] { reader.judge(1, 2) }
+    for reader in contest.readers[2..4] { reader.judge(2, 1) }
+
+    contest.set_panel(3)
+    expect matches_of(contest) == ["1 v 2: open, panel 5, 2-2"]
+    contest.readers[4].judge(2, 1)
+    expect_won(contest, 2, 3, 2)
+  })
+}
+
+test "a reader who loses their seat to a smaller panel uses no pass, and may get it back" {
+  with_server(() => {
+    contest = new_small_contest(panel: 5)
+    [ann, bo, cy] = contest.readers else panic("three readers")
+    contest.start()
+    for reader in contest.readers {
+      expect reader.next() == (1, 2)
+      move_clock(1m)
+    }
+
+    contest.set_panel(3)
+    expect refusal(ann.vote(1, 2)) == (409, "not_your_pair") and ann.passes_left() == 3
+    expect bo.vote(1, 2).status() == 204 and cy.vote(2, 1).status() == 204
+    ann.judge(1, 2)
+    expect_won(contest, 1, 2, 1)
+  })
+}
+
+// NOTES.md asks the owner about this.
+test "a smaller panel settles a withdrawn application's match too, which can make a circle" {
+  with_server(() => {
+    contest = new_small_contest(panel: 3, applications: 4)
+    [ann, bo, _] = contest.readers else panic("three readers")
+    contest.start()
+    for reader in [ann, bo] { reader.judge(1, 2) }
+    for reader in [ann, bo] { reader.judge(3, 4) }
+    ann.judge(3, 1)
+    contest.withdraw(1)
+    for reader in [ann, bo] { reader.judge(2, 3) }
+    expect contest.places() == [2]
+
+    contest.set_panel(1)
+    expect matches_of(contest)[1..3]
+      == ["1 v 3: settled, panel 1, 0-1", "2 v 3: settled, panel 3, 2-0"]
+    expect contest.places() == [3]
   })
 }
