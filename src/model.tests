@@ -34,7 +34,7 @@ type Model {
   ever_voted: Set<(Int, (Int, Int))> = Set(),
   revoked: List<Int> = [],
   withdrawn: List<Int> = [],                   // in the order that they went
-  opened: Set<(Int, Int)> = Set(),             // every match that has ever been needed
+  panels: Map<(Int, Int), Int> = Map(),        // for every match that has ever been needed
   needed_since: Map<(Int, Int), Int> = Map(),  // for each match that's needed now
 }
 
@@ -42,7 +42,13 @@ fn Model.tally(self, winner: Int, loser: Int) -> Int {
   @votes.count(vote => vote.winner == winner and vote.loser == loser)
 }
 
-fn Model.beat(self, winner: Int, loser: Int) -> Bool { 2 * @tally(winner, loser) > @panel }
+fn Model.panel_of(self, one: Int, other: Int) -> Int {
+  @panels.get((min(one, other), max(one, other))) else @panel
+}
+
+fn Model.beat(self, winner: Int, loser: Int) -> Bool {
+  2 * @tally(winner, loser) > @panel_of(winner, loser)
+}
 
 type Outcome = nobody | won(Int) | forfeited(Int) | waiting(List<(Int, Int)>)
 
@@ -86,7 +92,7 @@ fn Model.standing(self) -> (List<Int>, List<(Int, Int)>) {
 }
 
 fn Model.votes_missing(self, pair: (Int, Int)) -> Int {
-  (@panel + 1) / 2 - max(@tally(pair.0, pair.1), @tally(pair.1, pair.0))
+  (@panel_of(pair.0, pair.1) + 1) / 2 - max(@tally(pair.0, pair.1), @tally(pair.1, pair.0))
 }
 
 fn Model.free_seats(self, pair: (Int, Int)) -> Int {
@@ -263,6 +269,22 @@ fn Model.forget_passes(edit self, contest: Contest, reader: Int) {
   @register.retain(entry => entry.reader != reader or entry.applications.size == 1)
 }
 
+fn Model.set_panel(edit self, contest: Contest, size: Int) {
+  contest.set_panel(size)
+  @panel = size
+  for (a, b) in @panels.keys() {
+    if @beat(a, b) or @beat(b, a) { continue }
+
+    @panels[(a, b)] = size
+    while @beat(a, b) and @beat(b, a) { @panels[(a, b)] += 2 }
+    while @holds.count(hold => hold.pair == (a, b)) > max(@votes_missing((a, b)), 0) {
+      _ = @holds.remove(
+        @holds.find_where(hold => hold.pair == (a, b)) else panic("someone holds it")
+      )
+    }
+  }
+}
+
 fn Model.revoke(edit self, contest: Contest, reader: Int) {
   expect admin().delete("{contest.path}/readers/{contest.readers[reader].id}/token").status() == 204
   @revoked.push(reader)
@@ -335,11 +357,11 @@ fn Model.entrant(self, contest: Contest, number: Int, opponent: Int) -> Entrant 
 }
 
 fn Model.compare_matches(self, contest: Contest) {
-  matches = @opened.keys().sorted().map(pair => {
+  matches = @panels.keys().sorted().map(pair => {
     holds = @holds.filter(hold => hold.pair == pair)
     Match {
       status: @status_of(pair),
-      panel_size: @panel,
+      panel_size: @panels[pair],
       pair: [@entrant(contest, pair.0, pair.1), @entrant(contest, pair.1, pair.0)],
       holders: Set.of(holds.map(hold => contest.readers[hold.reader].id)),
     }
@@ -375,7 +397,7 @@ fn Model.end_step(edit self, contest: Contest) {
   needed = @standing().1
   @holds.retain(hold => needed.has(hold.pair))
   @needed_since = Map.of(needed, pair => (pair, @needed_since.get(pair) else @now))
-  @opened.extend(needed)
+  for pair in needed { @panels[pair] = @panel_of(pair.0, pair.1) }
 
   @compare_shortlist(contest)
   @compare_matches(contest)
@@ -401,10 +423,10 @@ fn play_round(kind: Kind, seed: Int) {
   contest.start()
   model.end_step(contest)
 
-  for _ in 0..185 {
+  for _ in 0..192 {
     model.pass_time(edit rng)
     (reader, number) = (rng.below(model.readers), rng.below(size) + 1)
-    match rng.below(79) {
+    match rng.below(82) {
       0 | 1 => {
         contest.withdraw(number)
         model.withdrawn.push_unique(number)
@@ -434,6 +456,7 @@ fn play_round(kind: Kind, seed: Int) {
         contest.allow_passes(model.allowance)
       }
       33..=35 => model.compare_own_view(contest, reader)
+      36..=38 => model.set_panel(contest, 2 * rng.below(4) + 1)
       else => {
         model.ask(contest, reader)
         if rng.below(100) < kind.prompt and model.held_by(reader) is some((a, b)) {
