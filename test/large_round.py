@@ -97,6 +97,24 @@ def recuse():
     return entered
 
 
+def open_seats():
+    """The panel's size and the number of holders, for each of the first 200 open matches."""
+    matches = call("GET", f"{path}/matches?status=open")["matches"]
+    return {(one["panel_size"], len(one["holders"])) for one in matches}
+
+
+def resize():
+    """Every reader takes a seat on the largest panel, which then becomes the smallest."""
+    call("PATCH", path, {"panel_size": 99})
+    for reader in readers:
+        call("POST", "/next", token=reader["token"])
+    assert max(open_seats()) == (99, 50)
+    call("PATCH", path, {"panel_size": 1})
+    assert open_seats() == {(1, 0), (1, 1)}
+    call("PATCH", path, {"panel_size": PANEL})
+    assert open_seats() == {(PANEL, 0), (PANEL, 1)}
+
+
 def numbers(shortlist):
     return [place["number"] for place in shortlist["places"]]
 
@@ -129,6 +147,7 @@ try:
     call("DELETE", f"{path}/applications/{best_first[0]}/conflicts/{readers[1]['id']}", status=204)
     assert register() == entered[101:]
     assert call("GET", f"{path}/matches?status=short_of_readers")["matches"] == []
+    resize()
     shortlist = play()
     assert numbers(shortlist) == best_first[:LENGTH]
 
@@ -136,6 +155,8 @@ try:
     comparisons = shortlist["comparisons"]
     assert len(comparisons) <= APPLICATIONS - 1 + (LENGTH - 1) * 10
     assert all((one["votes_for"], one["votes_against"]) == (PANEL // 2 + 1, 0) for one in comparisons)
+    for size in [99, 1, PANEL]:
+        assert call("PATCH", path, {"panel_size": size})["status"] == "finished"
     restart()
     assert call("GET", f"{path}/shortlist") == shortlist
 
