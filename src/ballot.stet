@@ -104,10 +104,26 @@ pub fn Ballot.panel_for(self, wanted: PanelSize) -> PanelSize {
   max(wanted, 2 * min(@for_low.size, @for_high.size) + 1)
 }
 
+// This is what becomes of the unsettled match `was` when a panel of `wanted` is asked for.
+pub spec fn Ballot.is_resized(self, was: Ballot, wanted: Int) -> Bool {
+  (fewer, more) =
+    (min(was.for_low.size, was.for_high.size), max(was.for_low.size, was.for_high.size))
+  identical(@for_low, was.for_low)
+    and identical(@for_high, was.for_high)
+    and @panel_size == (if 2 * fewer > wanted { 2 * fewer + 1 } else { wanted })
+    and @open_since == (if 2 * more > @panel_size { none } else { was.open_since })
+    and @holders.size == min(was.holders.size, max(@panel_size / 2 + 1 - more, 0))
+    and (every reader: Text {
+      not @holders.has(reader) or @holders.get(reader) == was.holders.get(reader)
+    })
+    and (wanted < was.panel_size or identical(@holders, was.holders))
+}
+
 // Gives an unsettled match another panel. A smaller one may settle it, or have too few seats for
 // its holders.
 pub fn Ballot.resize(edit self, wanted: PanelSize) {
   require @winner() is none
+  claim @is_resized(old self, wanted)
 
   panel_size = @panel_for(wanted)
   seats = max(panel_size / 2 + 1 - max(@for_low.size, @for_high.size), 0)

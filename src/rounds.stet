@@ -5,7 +5,9 @@ import server/http { Created, Reply, Request, Response }
 import server/verbs { Verbs }
 import ./access { Admin }
 import ./ballot { PanelSize }
-import ./state { database, HeadStartMinutes, PassAllowance, Round, ShortlistLength, State, Title }
+import ./state {
+  BallotKey, database, HeadStartMinutes, PassAllowance, Round, ShortlistLength, State, Title,
+}
 import ./tournament
 
 pub fn add_routes(edit router: http.Router<Text>) {
@@ -102,6 +104,49 @@ fn change(admin: Admin, request: Request, round: Str, changes: Changes) -> Respo
 }
 
 fn apply(edit state: State, round: Str, changes: Changes, now: Moment) {
+  claim succeeds == ((old state).rounds.row(round) is not none)
+  claim identical(state, State { ..old state, rounds: state.rounds, ballots: state.ballots })
+  claim if succeeds and changes.panel_size is some(size) {
+    state.rounds.row(round)?.panel_size == size
+  }
+
+  // No vote comes or goes.
+  claim every key: BallotKey {
+    every reader: Text {
+      every number: Int {
+        state.backs(key, reader, number) == (old state).backs(key, reader, number)
+      }
+    }
+  }
+
+  // A settled match stays closed with the same winner, and no match is won by the side that's
+  // behind or level.
+  claim every key: BallotKey {
+    every number: Int {
+      if (old state).has_won(key, number) { state.has_won(key, number) and not state.is_open(key) }
+    }
+  }
+
+  claim every key: BallotKey {
+    (for_low, for_high) =
+      ((old state).votes_for(key, key.1.low), (old state).votes_for(key, key.1.high))
+    (not state.has_won(key, key.1.low) or for_low > for_high)
+      and (not state.has_won(key, key.1.high) or for_high > for_low)
+  }
+
+  // The size goes for just this round's unsettled matches, unless both sides would have a majority.
+  claim every key: BallotKey {
+    if succeeds and (old state).ballots.row(key) is some(was) {
+      fewer = min(was.for_low.size, was.for_high.size)
+      state.ballots.row(key)?.panel_size
+        == if key.0 == round and was.winner() is none and changes.panel_size is some(size) {
+          if 2 * fewer > size { 2 * fewer + 1 } else { size }
+        } else {
+          was.panel_size
+        }
+    }
+  }
+
   var rules = state.round(round)
   if changes.shortlist_length is some(length) { rules.shortlist_length = length }
   if changes.passes_per_reader is some(allowance) { rules.passes_per_reader = allowance }

@@ -186,7 +186,27 @@ pub fn start(edit state: State, round: Str, now: Moment) {
 // Gives each of the round's unsettled matches this panel. That may settle some, so call `advance`
 // afterward.
 pub fn resize_panels(edit state: State, round: Str, panel_size: PanelSize) {
-  for key in state.ballots.keys_in(:under(round)) {
+  claim identical(state, State { ..old state, ballots: state.ballots })
+  claim every key: BallotKey {
+    if key.0 == round and (old state).ballots.row(key) is some(was) and was.winner() is none {
+      state.ballots.row(key) is some(ballot) and ballot.is_resized(was, panel_size)
+    } else {
+      identical(state.ballots.row(key), (old state).ballots.row(key))
+    }
+  }
+
+  keys = state.ballots.keys_in(:under(round))
+  for done, key in keys {
+    invariant every other: BallotKey {
+      if keys[..done].has(other)
+          and (old state).ballots.row(other) is some(was)
+          and was.winner() is none {
+        state.ballots.row(other) is some(ballot) and ballot.is_resized(was, panel_size)
+      } else {
+        identical(state.ballots.row(other), (old state).ballots.row(other))
+      }
+    }
+
     var ballot = state.ballots.get(key) else panic("the key was just listed")
     if ballot.winner() is not none { continue }
 
