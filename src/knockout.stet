@@ -124,6 +124,8 @@ pub proof fn withdrawal_keeps_places(before: Field, after: Field, number: Int, l
   spec was = before.order(1, before.size + 1).ranked
   spec places = before.places(length)
   running_without(before, after, number, was)
+
+  // The places are the first of those who were in the running.
   prove before.running(was) == places + before.running(was)[places.size..]
   prove if not places.has(number) { places.filter(placed => placed != number) == places }
 }
