@@ -12,7 +12,11 @@ later place, it replays only the matches on the last winner's path.
 
 It listens on 127.0.0.1:8080, or on `HOST` and `PORT`, and keeps its data in data/, or in `DATA`.
 Data from before the register of recusals is upgraded at the first start, and an earlier build can't
-open it after that, so take a backup.
+open it after that, so take a backup. That data doesn't say whether a conflict struck out a vote, so the
+upgrade works it out. If a reader has several conflicts, and the rows can't show which struck out their
+vote, each that may have is marked `struck_votes`, and can't be taken back.
+
+A build from before panels could change may refuse the data once a panel has been made smaller.
 
 `ADMIN_TOKEN` needs at least 16 bytes. In another shell, with the same token exported:
 
@@ -50,7 +54,7 @@ header within a day isn't done again, except for `POST /next`, which ignores tha
 |-|-|
 | `POST /rounds` | `title`, `shortlist_length`, and optionally `panel_size` (odd, 3 by default), `head_start_minutes` (60) and `passes_per_reader` (3) |
 | `GET /rounds`, `GET /rounds/R` | A round's `status` is `not_started`, `judging` or `finished` |
-| `PATCH /rounds/R` | A new `shortlist_length`, `passes_per_reader` or both, at any time |
+| `PATCH /rounds/R` | One or more of `shortlist_length`, `panel_size` and `passes_per_reader`, at any time |
 | `POST /rounds/R/applications` | `title`, and optionally `summary`. They're numbered from 1 |
 | `GET /rounds/R/applications`, `GET /rounds/R/applications/N` | The second also has the summary and the conflicts |
 | `POST /rounds/R/applications/N/withdraw` | Withdraws it for good |
@@ -62,7 +66,7 @@ header within a day isn't done again, except for `POST /next`, which ignores tha
 | `GET /rounds/R/recusals` | Each conflict and pass that stands, oldest first, with its `kind`, `reader`, `name`, `applications`, `by`, `reason`, `at` and `struck_votes` |
 | `POST /rounds/R/start` | Fixes the bracket, and starts handing out pairs |
 | `GET /rounds/R/shortlist` | The places decided so far, and every settled comparison |
-| `GET /rounds/R/matches` | Who voted how. `?status=` is `open`, `settled`, `not_needed` or `short_of_readers`, which means that the round needs another reader |
+| `GET /rounds/R/matches` | Who voted how, and each match's `panel_size`. `?status=` is `open`, `settled`, `not_needed` or `short_of_readers`, which means that the round needs another reader |
 
 | A reader | |
 |-|-|
@@ -72,6 +76,11 @@ header within a day isn't done again, except for `POST /next`, which ignores tha
 | `POST /next` | `status` is `compare`, with the `pair` and `held_until`, or else `wait`, `not_started` or `finished` |
 | `POST /votes` | `winner` and `loser`, by number. It gets 409 `already_voted` or `not_your_pair` unless they hold that pair |
 | `POST /passes` | `pair`, as two numbers, and optionally `reason`. It gives back the pair that they hold, or gets 409 `not_your_pair` or `no_passes_left` |
+
+A new `panel_size` goes for later matches and for each that isn't settled, and the votes already cast
+still count. A settled match keeps its result and its panel. A smaller panel can settle a match at once,
+and takes the pair from any readers whose seats are gone. If both sides would have a majority of it, as at
+2–2 on a panel of 3, that match gets the smallest panel on which they don't, here 5.
 
 A round has at most 2,000 applications, 1,000 readers, a panel of 99, a head start of a week and 100
 passes for each reader. A title, a name or a reason has up to 200 characters, and a summary up to 20,000.
@@ -88,9 +97,10 @@ Proved for every route:
   Only a conflict removes it. That conflict is never taken back, so they never hold the pair again. For
   a vote that was struck out before there was a register, finding its conflict is only tested.
 - While a reader's pass stands, they have no vote on that pair and don't hold it.
-- A match has a winner exactly when one side has more than half of the round's panel, and the vote
-  that makes that majority closes it. No more readers hold a pair than the fewest votes that could
-  settle it.
+- A match has a winner exactly when one side has more than half of its panel, and is closed from that
+  moment. Both sides never have. No more readers hold a pair than the fewest votes that could settle it.
+- A new match has the panel size that its round has then, and a match's panel doesn't change while it's
+  settled, or in the change that reopens it.
 - Withdrawing an application changes no vote in any match, so every settled comparison stays.
 - After every change, the open matches are exactly those that the bracket asks for, given the stored
   votes. None has a withdrawn side, and nobody holds a pair that isn't open.
@@ -109,6 +119,15 @@ Proved of conflicts and passes:
 - Forgetting a reader's passes removes all of theirs, and changes nothing else.
 - Each application in a reader's list is in their round and hasn't withdrawn, and is marked exactly when
   they have a conflict with it. That none is missing, and their order, are only tested.
+
+Proved of changing a round's panel size:
+- It changes no vote. A settled match stays closed, with the same winner and panel, and a match is only
+  ever won by the side that has more votes.
+- Each of the round's unsettled matches gets the new size, or the smallest on which both sides don't have
+  a majority. No other match's panel changes, and none does in a `PATCH` that has no `panel_size`.
+- Resizing a match takes its pair from just as many readers as it lacks seats for, so from none if its
+  panel grows, and doesn't begin its head start again. The bracket is then worked out again, which can
+  take back a pair that's no longer needed. Passes and conflicts stay as they are.
 
 Proved of the shortlist, for any stored votes and withdrawals:
 - Every round has one.
@@ -136,23 +155,24 @@ Proved of a reader's next pair (noting what they know is only tested):
 
 Proved of a reader's six routes (src/privacy.stet):
 - While they hold a pair, no reply or refusal depends on how anyone else voted on it. That trusts each
-  handler to send what it's given. It doesn't cover how long a reply takes, losing a hold that has
-  lapsed, or what they're sent once they've given up the pair.
+  handler to send what it's given. It doesn't cover how long a reply takes, losing a hold because it has
+  lapsed or the panel has shrunk, or what they're sent once they've given up the pair.
 
 Checked by the store at every change, and not proved:
 - A reader holds only one pair, only in their own round, and only while they have a token.
 
 Only tested:
 - The seats that are kept during a head start, which of two equally familiar pairs comes first, whose
-  lapsed hold goes first, revoked readers, and the list of matches with its `short_of_readers`. Random
-  rounds are compared at each step with a slow model, which says exactly which pair each reader is
-  handed (src/model.tests).
+  hold goes first when it lapses or the panel shrinks, revoked readers, and the list of matches with its
+  `short_of_readers` and `panel_size`. Random rounds are compared at each step with a slow model, which
+  says exactly which pair each reader is handed (src/model.tests).
 - The register and `passes_left`, which are compared with that model too, and that no reader is shown
   another's conflicts or passes.
 - The upgrade of old data, on a store that the earlier build wrote (src/old_conflicts.tests).
 - That a whole round takes no more matches than a knockout needs, and none whose result follows from
-  the others. Neither holds once a late conflict has struck out a majority (NOTES.md).
+  the others. Neither holds once a late conflict has struck out a majority, and the second may not once a
+  smaller panel has settled a withdrawn application's match (NOTES.md).
 - That a reader who doesn't hold a pair can't tell which side is ahead in it (src/privacy.tests).
 - Who may call which route, that other valid requests are accepted, and what the other replies say.
-- That an acknowledged vote or pass survives crashes, disk faults and calls that overlap.
+- That an acknowledged vote, pass or change of panel survives crashes, disk faults and calls that overlap.
 - The largest rounds, on the built server (test/large_round.py and slow/largest_rounds.sh).
