@@ -87,18 +87,19 @@ passes for each reader. A title, a name or a reason has up to 200 characters, an
 
 ## What's proved, and what's only tested
 
-The proofs take the store library's word for its tables, and cover the calls that don't panic. They
-stop at the record that a reply is made from, so signing in, the JSON and saving to disk are only
-tested.
+The proofs trust the store library, and cover the calls that don't panic. Signing in, reading a request,
+sending its reply and saving to disk are only tested. After the first list, each proof is about the
+function that does a route's work. That the route calls it, and that the store then accepts the change,
+are only tested too.
 
 Proved for every route:
 - No reader ever has a vote on, or holds, a pair with an application that they have a conflict with.
 - A reader has at most one vote on a pair, and can only cast it themselves, while they hold the pair.
-  Only a conflict removes it. That conflict is never taken back, so they never hold the pair again. For
-  a vote that was struck out before there was a register, finding its conflict is only tested.
+  Only a conflict removes it. That conflict is never taken back, so they never hold the pair again. If
+  the vote was struck out before there was a register of conflicts, that's only tested.
 - While a reader's pass stands, they have no vote on that pair and don't hold it.
 - A match has a winner exactly when one side has more than half of its panel, and is closed from that
-  moment. Both sides never have. No more readers hold a pair than the fewest votes that could settle it.
+  moment. It never has two winners. No more readers hold a pair than the fewest votes that could settle it.
 - A new match has the panel size that its round has then, and a match's panel doesn't change while it's
   settled, or in the change that reopens it.
 - Withdrawing an application changes no vote in any match, so every settled comparison stays.
@@ -122,46 +123,52 @@ Proved of conflicts and passes:
 
 Proved of changing a round's panel size:
 - It changes no vote. A settled match stays closed, with the same winner and panel, and a match is only
-  ever won by the side that has more votes.
-- Each of the round's unsettled matches gets the new size, or the smallest on which both sides don't have
-  a majority. No other match's panel changes, and none does in a `PATCH` that has no `panel_size`.
-- Resizing a match takes its pair from just as many readers as it lacks seats for, so from none if its
-  panel grows, and doesn't begin its head start again. The bracket is then worked out again, which can
-  take back a pair that's no longer needed. Passes and conflicts stay as they are.
+  ever won by the side that has more votes. The places can still change: a smaller panel can settle a
+  withdrawn application's match, and so reorder a finished shortlist or send its round back to `judging`.
+- Each of the round's unsettled matches gets the new size. If both sides would have a majority of that,
+  it gets the smallest size that avoids it. No other match's panel changes, and none does in a `PATCH`
+  that has no `panel_size`.
+- Passes and conflicts stay as they are.
+- Giving a match its new size takes the pair only from readers whose seats are gone, and doesn't begin
+  its head start again. The `PATCH` then works out which matches are needed, and it's only tested that
+  this step leaves those matches' readers and head starts alone.
 
 Proved of the shortlist, for any stored votes and withdrawals:
-- Every round has one.
+- It can be worked out for every round, at any stage.
 - It lists each match that has a majority once, with its winner and its counts of votes, and no other.
-- Its places are the bracket's, for those majorities. If some ranking agrees with all of them, the
-  places are in that order, and nobody who's still in the running and has no place ranks above someone
-  who has.
+- Its places are those that the bracket gives for these results. Unless the results go in a circle, no
+  application is placed ahead of a remaining one that beat it, directly or through others.
 - Nobody is listed twice, or after withdrawing.
 - It says `finished` exactly when the round has started and has no open match.
 
 Proved of the bracket, for any settled comparisons and withdrawals:
 - It asks for no match that's settled or has a withdrawn side, and for none once the shortlist is
-  full. It asks for one until then, unless everyone who's left has a place.
+  full. Until then it asks for at least one, unless everyone who's left has a place. It isn't proved to
+  ask for every match that's needed, and after a withdrawal it can put one off (REVIEWS.md).
 - It only pairs the leaders of two halves of the bracket, or of a part of it. Each has beaten, directly
   or through others, everyone in its half who's still waiting for a place.
 - A withdrawal leaves everyone else's places in their order. If the shortlist was finished and the
   application wasn't on it, the shortlist stays as it was and no match is asked for.
 
-Proved of a reader's next pair (noting what they know is only tested):
+Proved of a reader's next pair:
 - A new one is open, has a free seat, and is one that they may judge.
-- If they hold none, and there's such a pair of which they know one, or whose head start is over, they're
-  handed a pair, and never one that they know less of.
+- They aren't kept waiting if there's such a pair and either they know one of its applications or its
+  head start is over. Nor are they handed a pair of which they know fewer. Recording which applications
+  they know is only tested.
 - Handing it over takes no pair from a reader who has had it for less than 48 hours.
 - The reply shows just the two applications of a pair that they hold, each with its own title and summary.
 
 Proved of a reader's six routes (src/privacy.stet):
-- While they hold a pair, no reply or refusal depends on how anyone else voted on it. That trusts each
-  handler to send what it's given. It doesn't cover how long a reply takes, losing a hold because it has
-  lapsed or the panel has shrunk, or what they're sent once they've given up the pair.
+- While they hold a pair, no reply or refusal depends on how anyone else voted on it. That doesn't
+  cover how long a reply takes, losing the pair because their time is up or the panel has shrunk, or what
+  they're sent once they've given it up.
 
 Checked by the store at every change, and not proved:
 - A reader holds only one pair, only in their own round, and only while they have a token.
 
 Only tested:
+- That a pass, or a conflict that struck out no vote, stays until the administrator removes it. The
+  proofs keep a reader away from a pair only for as long as it's stored.
 - The seats that are kept during a head start, which of two equally familiar pairs comes first, whose
   hold goes first when it lapses or the panel shrinks, revoked readers, and the list of matches with its
   `short_of_readers` and `panel_size`. Random rounds are compared at each step with a slow model, which
