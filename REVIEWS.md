@@ -54,3 +54,61 @@ NOTES.md names each of these, so they aren't counted as bugs. I saw each happen.
 5. **One person who's entered twice can settle a match.** "Ann Lee" with one space and with two were both
    accepted, and made a majority. "Ann" with and without a zero-width space after it also count as two
    readers, as do the Turkish "IŞIK" and "Işık".
+
+## 2027-01-07, at 99672fb
+
+A second look at the same code, where the first review didn't go. I found one very small bug, which needs
+the machine's clock to be set back. The first review's bug and questions still stand.
+
+### What I tried
+All of it was on the built server. To pass time, I shifted the clock that its process sees.
+- 769 random rounds (115,000 steps) with lapsed holds, head starts of up to a week, revoked and replaced
+  tokens, and 353 kills. A separate script checked each pair that was handed out, who lost a seat, and
+  `short_of_readers`. Also the last seconds of a hold, and of an idempotency key's day.
+- The largest counts all at once: 2,000 places, 1,000 readers and a panel of 99, with a fifth of the votes
+  dissenting. Its 1.2 million votes gave the right order, and no call for a pair or a vote took over
+  160 ms. It used about 210 MB, and a restart took under a second.
+- 150 rounds in which sixteen callers voted, passed, declared conflicts, withdrew applications and
+  revoked tokens at once. The stored votes and the register matched what had been acknowledged.
+- Upgrading 20,000 old conflicts, with a kill at each of 30 moments. The register was always the same.
+- Going back to the build before panels could change. It gave the same shortlist, or refused the data and
+  left it unharmed, as README.md warns.
+- A journal that can't be written, and data that's deleted or overwritten while in use. The next vote gets
+  507 or 503. Also odd administrator's tokens, misspelled fields, and a cursor from another round.
+
+### Bug: if the clock is set back, a round with no head start gets one
+**Input.** A round has three applications, one place, a panel of 1, `head_start_minutes` 0 and the readers
+Ann and Bo. Ann asks for a pair and votes 2 over 3. The machine's clock is set back ten minutes, and Bo
+sends `POST /next`.
+
+**The right answer** is the pair 1 and 2. Its seat is free, NOTES.md keeps seats only during a head start,
+and this round has none.
+
+**The program** answers `wait`, even after a restart, until the clock has caught up. It does the same for
+a step of an hour or a day, but not for one of a minute. The places aren't affected.
+
+### For the owner to decide
+These aren't counted as bugs. I saw each happen.
+1. **A reader can decide a place for an application that they tried to declare a conflict with.** With three
+   applications, one place and a panel of 1, Ann votes 2 over 3 and 2 over 1. She declares a conflict with
+   3, and gets 409 `round_finished`, as the ticket asked, so the register stays empty. Then 2 withdraws,
+   she's handed 1 and 3, and her vote puts 3 first. Should the administrator be shown such a declaration?
+2. **Conflicts get around the limit on passes.** With eight applications and `passes_per_reader` 0, Ann
+   declared conflicts with 1, 3 and 5 as each was handed to her, and so reached 7 and 8 without voting.
+   The register does show those conflicts.
+3. **The shortlist doesn't warn of a circle.** With two places, 1 beats 2, 3 beats 4, 1 beats 3 and 2 beats
+   3. A late conflict reopens 1 v 3, which 3 wins, and 1 beats 4. Then 3 is first, and 2, which beat it, has
+   no place. That's the accepted rule, but only reading through `comparisons` reveals it.
+4. **An absent reader can stall a round unseen.** Of two readers on a panel of 3, one voted and the other
+   took the pair and left. Thirty days later the match was still `open`, and not `short_of_readers`, and
+   the list of matches doesn't say how long a pair has been held.
+5. **Coming back doesn't renew a hold.** A reader who asks again after three days gets `compare`, with a
+   `held_until` in the past. The next reader to ask took that seat, although another pair was free, and
+   the first one's vote got 409 `not_your_pair`.
+6. **Changing the data's files under a running server can go unnoticed.** If the folder is renamed and a
+   copy is put in its place, votes still get 204, but go to the renamed folder, so a restart doesn't have
+   them. If the files are replaced by copies, votes get 503, but `/healthz` still says `ok`.
+7. **The upgrade trusts the times of old conflicts.** On the build before the register, Ann voted on 1 v 2,
+   and her conflict with 1 struck that out. The clock went back an hour, and her conflict with 2 was
+   entered. The upgrade marks only the one with 2, so the one with 1 can be taken back. The rows can't show
+   the true order, and she still can't vote on that pair again.
