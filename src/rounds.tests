@@ -85,19 +85,6 @@ fn new_small_contest(
   new_contest(applications, readers, length, panel, head_start: 0)
 }
 
-fn status_of(contest: Contest) -> Text { admin().get(contest.path).text_at("status") }
-
-// Each match's pair, status, panel and votes.
-fn matches_of(contest: Contest) -> List<Text> {
-  reply = admin().get("{contest.path}/matches")
-  List.filled_by(reply.int_at("matches.size"), i => {
-    [low, high] =
-      [0, 1].map(side => reply.int_at("matches.{i}.pair.{side}.number")) else panic("two")
-    votes = [0, 1].map(side => reply.int_at("matches.{i}.pair.{side}.voters.size"))
-    "{low} v {high}: {reply.text_at("matches.{i}.status")}, panel {reply.int_at("matches.{i}.panel_size")}, {votes[0]}-{votes[1]}"
-  })
-}
-
 fn expect_won(contest: Contest, winner: Int, votes_for: Int, votes_against: Int) {
   shortlist = contest.shortlist()
   expect shortlist.text_at("status") == "finished" and contest.places() == [winner]
@@ -121,12 +108,12 @@ test "a smaller panel cures a match that's short of readers, and keeps its vote"
     [ann, bo] = contest.readers else panic("two readers")
     contest.start()
     ann.judge(1, 2)
-    expect matches_of(contest) == ["1 v 2: short_of_readers, panel 5, 1-0"]
+    expect contest.matches() == ["1 v 2: short_of_readers, panel 5, 1-0"]
 
     contest.set_panel(3)
     kill()
     scenarios.start([])
-    expect matches_of(contest) == ["1 v 2: open, panel 3, 1-0"]
+    expect contest.matches() == ["1 v 2: open, panel 3, 1-0"]
     expect admin().get("{contest.path}/matches").text_at("matches.0.pair.0.voters.0") == ann.id
     bo.judge(1, 2)
     expect_won(contest, 1, 2, 0)
@@ -143,9 +130,9 @@ test "a larger panel goes for open and later matches, and not for a settled one"
 
     contest.set_panel(3)
     expect ann.vote(3, 4).status() == 204
-    expect matches_of(contest) == ["1 v 2: settled, panel 1, 1-0", "3 v 4: open, panel 3, 1-0"]
+    expect contest.matches() == ["1 v 2: settled, panel 1, 1-0", "3 v 4: open, panel 3, 1-0"]
     bo.judge(3, 4)
-    expect matches_of(contest)[1] == "1 v 3: open, panel 3, 0-0"
+    expect contest.matches()[1] == "1 v 3: open, panel 3, 0-0"
   })
 }
 
@@ -155,9 +142,9 @@ fn reopened_contest() -> Contest {
   contest.start()
   contest.readers[0].judge(1, 2)
   contest.set_panel(3)
-  expect status_of(contest) == "finished"
+  expect contest.status() == "finished"
   contest.add_conflict(1, contest.readers[0])
-  expect matches_of(contest) == ["1 v 2: open, panel 1, 0-0"]
+  expect contest.matches() == ["1 v 2: open, panel 1, 0-0"]
   contest
 }
 
@@ -175,9 +162,9 @@ test "a reopened match takes the panel that's sent, even if the round has it alr
     contest = reopened_contest()
     [_, bo, cy] = contest.readers else panic("three readers")
     contest.set_panel(3)
-    expect matches_of(contest) == ["1 v 2: open, panel 3, 0-0"]
+    expect contest.matches() == ["1 v 2: open, panel 3, 0-0"]
     bo.judge(2, 1)
-    expect status_of(contest) == "judging"
+    expect contest.status() == "judging"
     cy.judge(2, 1)
     expect_won(contest, 2, 2, 0)
   })
@@ -188,13 +175,13 @@ test "a match that isn't needed takes the new panel" {
     contest = new_small_contest(panel: 1, applications: 3, length: 2)
     contest.start()
     for loser in [3, 1] { contest.readers[0].judge(2, loser) }
-    expect matches_of(contest)[1] == "1 v 3: open, panel 1, 0-0"
-    expect admin().patch(contest.path, `{"shortlist_length":1}`).status() == 200
-    expect matches_of(contest)[1] == "1 v 3: not_needed, panel 1, 0-0"
+    expect contest.matches()[1] == "1 v 3: open, panel 1, 0-0"
+    contest.set_length(1)
+    expect contest.matches()[1] == "1 v 3: not_needed, panel 1, 0-0"
 
     contest.set_panel(3)
-    expect admin().patch(contest.path, `{"shortlist_length":2}`).status() == 200
-    expect matches_of(contest)[1] == "1 v 3: open, panel 3, 0-0" and contest.places() == [2]
+    contest.set_length(2)
+    expect contest.matches()[1] == "1 v 3: open, panel 3, 0-0" and contest.places() == [2]
   })
 }
 
@@ -222,7 +209,7 @@ test "only the administrator changes the panel, to an odd number from 1 to 99" {
     expect contest.readers[0].client.patch(contest.path, `{"panel_size":5}`).status() == 403
     expect admin().patch("/rounds/nothing", `{"panel_size":5}`).status() == 404
     expect settings_in(admin().get(contest.path)) == (3, 1, 3)
-    expect matches_of(contest) == ["1 v 2: open, panel 3, 0-0"]
+    expect contest.matches() == ["1 v 2: open, panel 3, 0-0"]
 
     reply =
       admin().patch(contest.path, `{"panel_size":5,"shortlist_length":2,"passes_per_reader":0}`)
@@ -242,7 +229,7 @@ test "a smaller panel settles a match at once, takes back its pair and opens the
     contest.set_panel(1)
     kill()
     scenarios.start([])
-    expect matches_of(contest) == ["1 v 3: open, panel 1, 0-0", "2 v 3: settled, panel 1, 0-2"]
+    expect contest.matches() == ["1 v 3: open, panel 1, 0-0", "2 v 3: settled, panel 1, 0-2"]
     expect refusal(cy.vote(2, 3)) == (409, "not_your_pair")
   })
 }
@@ -255,7 +242,7 @@ test "a tie that's too large for the new panel is settled by one more vote" {
     for reader in contest.readers[2..4] { reader.judge(2, 1) }
 
     contest.set_panel(3)
-    expect matches_of(contest) == ["1 v 2: open, panel 5, 2-2"]
+    expect contest.matches() == ["1 v 2: open, panel 5, 2-2"]
     contest.readers[4].judge(2, 1)
     expect_won(contest, 2, 3, 2)
   })
@@ -293,7 +280,7 @@ test "a smaller panel settles a withdrawn application's match too, which can mak
     expect contest.places() == [2]
 
     contest.set_panel(1)
-    expect matches_of(contest)[1..3]
+    expect contest.matches()[1..3]
       == ["1 v 3: settled, panel 1, 0-1", "2 v 3: settled, panel 3, 2-0"]
     expect contest.places() == [3]
   })

@@ -113,6 +113,11 @@ pub fn Contest.allow_passes(self, allowance: Int) {
     == 200
 }
 
+pub fn Contest.set_length(self, length: Int) {
+  expect admin().patch(@path, json.object().put("shortlist_length", length).finish()).status()
+    == 200
+}
+
 pub fn Contest.set_panel(self, size: Int) {
   reply = admin().patch(@path, json.object().put("panel_size", size).finish())
   expect reply.status() == 200 and reply.int_at("panel_size") == size
@@ -141,6 +146,19 @@ pub fn Contest.register(self) -> List<Recusal> {
 
 pub fn Contest.withdraw(self, number: Int) {
   expect admin().post("{@path}/applications/{number}/withdraw", "").status() == 204
+}
+
+pub fn Contest.status(self) -> Text { admin().get(@path).text_at("status") }
+
+// Each match's pair, status, panel and votes.
+pub fn Contest.matches(self) -> List<Text> {
+  reply = admin().get("{@path}/matches")
+  List.filled_by(reply.int_at("matches.size"), i => {
+    [low, high] =
+      [0, 1].map(side => reply.int_at("matches.{i}.pair.{side}.number")) else panic("two")
+    votes = [0, 1].map(side => reply.int_at("matches.{i}.pair.{side}.voters.size"))
+    "{low} v {high}: {reply.text_at("matches.{i}.status")}, panel {reply.int_at("matches.{i}.panel_size")}, {votes[0]}-{votes[1]}"
+  })
 }
 
 pub fn Contest.shortlist(self) -> Reply { admin().get("{@path}/shortlist") }
