@@ -1,6 +1,6 @@
 import server/scenarios
 import ./scenes {
-  Recusal, admin, by_number, new_contest, new_reader, new_round, refusal, with_server,
+  Contest, Recusal, admin, by_number, new_contest, new_reader, new_round, refusal, with_server,
 }
 
 with scenarios
@@ -208,5 +208,51 @@ test "a reader with conflicts on both sides of their vote never gets that pair a
     expect contest.take_back(second, ann.id).status() == 204
     expect refusal(contest.take_back(first, ann.id)) == (409, "votes_struck")
     expect ann.next_status() == "wait" and ann.vote(1, 2).status() == 409
+  })
+}
+
+// Ann's votes put 2 first and finished the round, and then she declared a conflict with 3.
+fn disclosed_contest(readers: Size) -> Contest {
+  contest = new_contest(applications: 3, readers: readers, length: 1, panel: 1, head_start: 0)
+  contest.start()
+  for loser in [3, 1] { contest.readers[0].judge(2, loser) }
+  expect contest.readers[0].declare(3, "My sister").status() == 202
+  contest
+}
+
+test "a conflict that's declared in a finished round changes no vote, and holds if it reopens" {
+  with_server(() => {
+    contest = disclosed_contest(readers: 2)
+    [ann, bo] = contest.readers else panic("two readers")
+    expect contest.status() == "finished" and contest.places() == [2]
+    expect contest.matches() == ["1 v 2: settled, panel 1, 0-1", "2 v 3: settled, panel 1, 1-0"]
+    (register, comparisons) = (contest.register(), contest.shortlist().json_at("comparisons"))
+    expect register == [
+      Recusal {
+        kind: "disclosure",
+        reader: ann.id,
+        name: "Reader 0",
+        applications: [3],
+        by: "reader",
+        reason: "My sister",
+        struck_votes: false,
+      },
+    ]
+
+    expect ann.titles().map(one => one.conflict) == [false, false, true]
+    expect bo.titles().map(one => one.conflict) == [false, false, false]
+
+    scenarios.kill()
+    scenarios.start([])
+    contest.set_length(2)
+    expect ann.next_status() == "wait" and refusal(ann.vote(3, 1)) == (409, "not_your_pair")
+
+    repeat = ann.declare(3, "My half-sister")
+    expect repeat.status() == 202 and repeat.body == ""
+    expect contest.register() == register
+    expect contest.shortlist().json_at("comparisons") == comparisons
+
+    bo.judge(1, 3)
+    expect contest.status() == "finished" and contest.places() == [2, 1]
   })
 }
