@@ -60,13 +60,10 @@ fn declare(caller: SignedIn<Text>, request: Request, new: Declaration) -> Respon
 }
 
 pub fn declare_for(edit state: State, reader: Str, number: Int, entry: Entry) {
-  // It's accepted for any application in their round, unless it's new and the round is finished.
+  // It's accepted for any application in their round, at any stage.
   claim if (old state).readers.row(reader) is some(declarer)
       and (old state).rounds.row(declarer.round) is not none {
-    succeeds
-      == ((old state).applications.row((declarer.round, number)) is not none
-        and ((old state).conflicts.row((declarer.round, number, reader)) is not none
-          or not tournament.is_status_of(old state, declarer.round, :finished)))
+    succeeds == ((old state).applications.row((declarer.round, number)) is not none)
   }
 
   // A refusal tells them only which of those it was.
