@@ -14,7 +14,8 @@
   longest, as when a hold lapses, even within their 48 hours. It costs them no pass.
 
 ## Rules that must always hold
-1. Nobody judges an application that they have a conflict with.
+1. While a reader's conflict or disclosure stands, they never hold a pair with that application, or cast
+   a vote on one. Only a disclosure leaves their earlier votes counting.
 2. Nobody votes twice on a pair, even if their first vote was struck out. So a conflict that struck out
    a vote is never taken back.
 3. A match closes as soon as one side holds a majority of its full panel, and no sooner. The two sides
@@ -29,7 +30,7 @@
 8. Nothing that a reader is sent shows which side is ahead in an open match. While they hold a
    pair, nothing that they're sent depends on how the others voted on it.
 9. While a reader's pass stands, they never hold or vote on that pair.
-10. Passing, forgetting passes and taking back a conflict change no vote.
+10. Passing, forgetting passes, making a disclosure and taking back a conflict change no vote.
 11. No reader is shown another's conflicts or passes.
 12. Changing the panel size changes no vote.
 13. Changing the panel size never reopens a settled match, or changes its result.
@@ -44,10 +45,11 @@
 - A larger panel takes no pair from anyone, and no change of size begins an open match's head start again.
 - A conflict that comes after the reader has voted strikes out their votes on that application, and a
   match that loses its majority is played on. That can change places that were already decided, so
-  once a round is finished, only the administrator may enter a new one.
+  a reader's new one in a finished round is a disclosure, until the administrator enters or removes it.
 - Such a match is replayed even if other comparisons imply its result, so that the struck vote doesn't
   decide who meets whom. The new result can make a circle.
-- Repeating a conflict changes nothing, not even its reason or who entered it.
+- Repeating a conflict changes nothing, not even its reason or who entered it. A disclosure that the
+  administrator makes a conflict keeps its place in the register.
 - If a reader has conflicts with both sides of a pair that they voted on, only the first struck out
   that vote. A conflict that only took back a pair that they held struck out none.
 - A conflict that was stored before the register counts as having struck out a vote, and so stays,

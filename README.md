@@ -16,7 +16,8 @@ open it after that, so take a backup. That data doesn't say whether a conflict s
 upgrade works it out. If a reader has several conflicts, and the rows can't show which struck out their
 vote, each that may have is marked `struck_votes`, and can't be taken back.
 
-A build from before panels could change may refuse the data once a panel has been made smaller.
+A build from before panels could change may refuse the data once a panel has been made smaller, and
+one from before disclosures once a reader has made one.
 
 `ADMIN_TOKEN` needs at least 16 bytes. In another shell, with the same token exported:
 
@@ -56,14 +57,14 @@ header within a day isn't done again, except for `POST /next`, which ignores tha
 | `GET /rounds`, `GET /rounds/R` | A round's `status` is `not_started`, `judging` or `finished` |
 | `PATCH /rounds/R` | One or more of `shortlist_length`, `panel_size` and `passes_per_reader`, at any time |
 | `POST /rounds/R/applications` | `title`, and optionally `summary`. They're numbered from 1 |
-| `GET /rounds/R/applications`, `GET /rounds/R/applications/N` | The second also has the summary and the conflicts |
+| `GET /rounds/R/applications`, `GET /rounds/R/applications/N` | The second also has the summary and the conflicts, without disclosures |
 | `POST /rounds/R/applications/N/withdraw` | Withdraws it for good |
-| `PUT /rounds/R/applications/N/conflicts/READER` | Enters a conflict, and strikes out that reader's votes on it |
-| `DELETE /rounds/R/applications/N/conflicts/READER` | Takes a conflict back, whoever entered it. It gets 409 `votes_struck` if the conflict struck out a vote |
+| `PUT /rounds/R/applications/N/conflicts/READER` | Enters a conflict, and strikes out that reader's votes on it. A disclosure becomes a conflict, with the same `by`, `reason` and `at` |
+| `DELETE /rounds/R/applications/N/conflicts/READER` | Takes a conflict or a disclosure back, whoever entered it. It gets 409 `votes_struck` if the conflict struck out a vote |
 | `POST /rounds/R/readers`, `GET /rounds/R/readers` | `name`. The reply has their `id`, and their `token`, which is shown only once |
 | `POST`, `DELETE /rounds/R/readers/READER/token` | Replaces or revokes their token |
 | `DELETE /rounds/R/readers/READER/passes` | Forgets their passes, so they have the full allowance and may be handed those pairs |
-| `GET /rounds/R/recusals` | Each conflict and pass that stands, oldest first, with its `kind`, `reader`, `name`, `applications`, `by`, `reason`, `at` and `struck_votes` |
+| `GET /rounds/R/recusals` | Each `conflict`, `disclosure` and `pass` that stands, oldest first, with its `kind`, `reader`, `name`, `applications`, `by`, `reason`, `at` and `struck_votes` |
 | `POST /rounds/R/start` | Fixes the bracket, and starts handing out pairs |
 | `GET /rounds/R/shortlist` | The places decided so far, and every settled comparison |
 | `GET /rounds/R/matches` | Who voted how, and each match's `panel_size`. `?status=` is `open`, `settled`, `not_needed` or `short_of_readers`, which means that the round needs another reader |
@@ -72,10 +73,13 @@ header within a day isn't done again, except for `POST /next`, which ignores tha
 |-|-|
 | `GET /me` | Their name, their round's title and their `passes_left` |
 | `GET /applications` | The `number` and `title` of each that hasn't withdrawn, and whether they have a `conflict` with it |
-| `POST /conflicts` | `application`, and optionally `reason`. It does what the administrator's entry does, but in a finished round a new one gets 409 `round_finished` |
+| `POST /conflicts` | `application`, and optionally `reason`. It does what the administrator's entry does, but in a finished round a new one is a disclosure, and gets 202, as does each repeat of it |
 | `POST /next` | `status` is `compare`, with the `pair` and `held_until`, or else `wait`, `not_started` or `finished` |
 | `POST /votes` | `winner` and `loser`, by number. It gets 409 `already_voted` or `not_your_pair` unless they hold that pair |
 | `POST /passes` | `pair`, as two numbers, and optionally `reason`. It gives back the pair that they hold, or gets 409 `not_your_pair` or `no_passes_left` |
+
+A disclosure changes no vote or place. If the round reopens, it keeps the reader from that application as a
+conflict does. Look for disclosures in the register, and `PUT` the conflict if their votes should go.
 
 A new `panel_size` goes for later matches and for each that isn't settled, and the votes already cast
 still count. A settled match keeps its result and its panel. A smaller panel can settle a match at once,
@@ -94,6 +98,7 @@ are only tested too.
 
 Proved for every route:
 - No reader ever has a vote on, or holds, a pair with an application that they have a conflict with.
+  While their disclosure stands, they never hold such a pair or cast a vote on one.
 - A reader has at most one vote on a pair, and can only cast it themselves, while they hold the pair.
   Only a conflict removes it. That conflict is never taken back, so they never hold the pair again. If
   the vote was struck out before there was a register of conflicts, that's only tested.
@@ -111,10 +116,12 @@ Proved of counting a vote:
   request named the winner, and changes no other vote.
 
 Proved of conflicts and passes:
-- A reader's conflict is accepted exactly when the application is in their round, and either it's a
-  repeat or the round isn't finished. A repeat changes nothing.
-- A new conflict is marked `struck_votes` exactly when the reader had a vote on that application. Taking
-  one back is refused exactly when it's so marked, and changes nothing else.
+- A reader's declaration is accepted and stored exactly when the application is in their round. A repeat
+  changes nothing. A new one is a disclosure exactly when the round is finished, and then changes no vote
+  or place.
+- The administrator's entry makes a disclosure a conflict, with the same author, reason and time.
+- A conflict that's new, or was a disclosure, is marked `struck_votes` exactly when the reader had a vote
+  on that application. Taking one back is refused exactly when it's so marked, and changes nothing else.
 - A pass is accepted exactly when the reader holds that pair and has fewer passes than the round allows.
   It frees their seat and nobody else's, and changes no vote and nothing that they know.
 - Forgetting a reader's passes removes all of theirs, and changes nothing else.
@@ -167,8 +174,8 @@ Checked by the store at every change, and not proved:
 - A reader holds only one pair, only in their own round, and only while they have a token.
 
 Only tested:
-- That a pass, or a conflict that struck out no vote, stays until the administrator removes it. The
-  proofs keep a reader away from a pair only for as long as it's stored.
+- That a pass, a disclosure or a conflict that struck out no vote stays until the administrator removes
+  it. The proofs keep a reader away from a pair only for as long as it's stored.
 - The seats that are kept during a head start, which of two equally familiar pairs comes first, whose
   hold goes first when it lapses or the panel shrinks, revoked readers, and the list of matches with its
   `short_of_readers` and `panel_size`. Random rounds are compared at each step with a slow model, which

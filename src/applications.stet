@@ -63,7 +63,13 @@ data Details is Json {
 fn show(_: Admin, request: Request, round: Str, number: Int) -> Details {
   database.read(request, state => {
     application = state.application(round, number)
-    conflicts = state.conflicts.all().under((round, number)).map(row => row.key().2)
+    conflicts: List<Text> = state.conflicts.all()
+      .under((round, number))
+      .to_list()
+      .filter_map((((_, _, reader), conflict)) => {
+        if conflict.kind is :ordinary { reader } else { none }
+      })
+
     Details {
       number,
       title: application.title,

@@ -6,7 +6,7 @@ import server/http { Request, Response, SignedIn }
 import server/verbs { Verbs }
 import ./access { Admin }
 import ./ballot { Ballot }
-import ./state { Author, BallotKey, Conflict, ConflictKey, database, Reason, State }
+import ./state { Author, BallotKey, Conflict, ConflictKey, ConflictKind, database, Reason, State }
 import ./tournament
 
 pub fn add_routes(edit router: http.Router<Text>) {
@@ -54,66 +54,95 @@ data Declaration is Json { application: Int, reason: Reason = "" }
 fn declare(caller: SignedIn<Text>, request: Request, new: Declaration) -> Response {
   database.write(request, caller, (state, tx) => {
     entry = Entry { id: tx.new_id(), by: :reader, reason: new.reason, at: tx.now }
-    declare_for(edit state, tx.user_id, new.application, entry)
-    http.empty(204)
+    kind = declare_for(edit state, tx.user_id, new.application, entry)
+    http.empty(if kind is :disclosure { 202 } else { 204 })
   })
 }
 
-pub fn declare_for(edit state: State, reader: Str, number: Int, entry: Entry) {
+// Returns the kind of conflict that now stands.
+pub fn declare_for(edit state: State, reader: Str, number: Int, entry: Entry) -> ConflictKind {
   // It's accepted for any application in their round, at any stage.
   claim if (old state).readers.row(reader) is some(declarer)
       and (old state).rounds.row(declarer.round) is not none {
     succeeds == ((old state).applications.row((declarer.round, number)) is not none)
   }
 
-  // A refusal tells them only which of those it was.
+  // A refusal tells them only that there's no such application.
   claim if (old state).readers.row(reader) is some(declarer)
       and (old state).rounds.row(declarer.round) is not none
       and fails problem {
-    is_missing = (old state).applications.row((declarer.round, number)) is none
-    identical(problem, if is_missing { error.not_found() } else { finished_error() })
+    identical(problem, error.not_found())
   }
 
   claim if succeeds {
     state.readers.row(reader) is some(declarer)
-      and state.conflicts.row((declarer.round, number, reader)) is not none
+      and state.conflicts.row((declarer.round, number, reader))?.kind == result
+  }
+
+  // A repeat changes nothing, and a new one is a disclosure exactly when the round is finished.
+  claim if succeeds and (old state).readers.row(reader) is some(declarer) {
+    if (old state).conflicts.row((declarer.round, number, reader)) is none {
+      (result is :disclosure) == tournament.is_status_of(old state, declarer.round, :finished)
+    } else {
+      identical(state, old state)
+    }
+  }
+
+  // A disclosure changes no vote, and so no place.
+  claim if succeeds and result is :disclosure {
+    identical(state, State { ..old state, conflicts: state.conflicts })
   }
 
   round = access.signed_in_reader(state, reader).round
   _ = state.application(round, number)
-  if not state.conflicts.has((round, number, reader))
-      and tournament.status(state, round) is :finished {
-    fail finished_error()
+  if state.conflicts.get((round, number, reader)) is some(standing) { return standing.kind }
+
+  // Only the administrator may reopen a result.
+  if tournament.status(state, round) is :finished {
+    state.conflicts.insert((round, number, reader), entry.to_conflict(:disclosure))
+    return :disclosure
   }
 
   record(edit state, round, number, reader, entry)
-}
-
-fn finished_error() -> error.Error {
-  error.conflict("Only the administrator may reopen a result.", code: "round_finished")
+  :ordinary
 }
 
 pub data Entry { id: Text, by: Author, reason: Reason, at: Moment }
 
-// A conflict that's already there is left as it is.
+fn Entry.to_conflict(self, kind: ConflictKind) -> Conflict {
+  Conflict { id: @id, by: @by, reason: @reason, at: @at, struck_votes: false, kind }
+}
+
+// Enters an ordinary conflict. One that's already there is left as it is, and a disclosure becomes
+// one, with the entry that it had.
 fn record(edit state: State, round: Str, number: Int, reader: Str, entry: Entry) {
-  claim if (old state).conflicts.row((round, number, reader)) is not none {
+  claim if (old state).conflicts.row((round, number, reader))?.kind is some(:ordinary) {
     identical(state, old state)
   }
 
-  // A new one says that it struck out votes exactly when the reader had one on the application.
-  claim if succeeds and (old state).conflicts.row((round, number, reader)) is none {
+  // Any other says that it struck out votes exactly when the reader had one on the application.
+  claim if succeeds
+      and (old state).conflicts.row((round, number, reader))?.kind is not some(:ordinary) {
     state.conflicts.row((round, number, reader)) is some(conflict)
+      and conflict.kind is :ordinary
       and conflict.struck_votes == has_vote_on(old state, round, number, reader)
   }
 
-  if state.conflicts.has((round, number, reader)) { return }
+  claim if succeeds and (old state).conflicts.row((round, number, reader)) is some(was) {
+    state.conflicts.row((round, number, reader)) is some(conflict)
+      and (conflict.id, conflict.by, conflict.reason, conflict.at)
+        == (was.id, was.by, was.reason, was.at)
+  }
 
-  Entry { id, by, reason, at } = entry
+  key: ConflictKey = (round, number, reader)
+  if state.conflicts.get(key)?.kind is some(:ordinary) { return }
+
+  var conflict = state.conflicts.get(key) else entry.to_conflict(:ordinary)
   lost = strike_out(edit state, round, number, reader)
-  conflict = Conflict { id, by, reason, at, struck_votes: lost is :votes }
-  state.conflicts.insert((round, number, reader), conflict)
-  if lost is not :nothing { tournament.advance(edit state, round, at) }
+  conflict.kind = :ordinary
+  conflict.struck_votes = lost is :votes
+  state.conflicts.put(key, conflict)
+  if lost is not :nothing { tournament.advance(edit state, round, entry.at) }
 }
 
 spec fn has_vote_on(state: State, round: Str, number: Int, reader: Str) -> Bool {

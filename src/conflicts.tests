@@ -159,20 +159,20 @@ test "a declared conflict strikes out votes, and leaves the reader an unrelated 
   })
 }
 
-test "only the administrator enters a new conflict once the round is finished" {
+test "only the administrator strikes out votes once the round is finished" {
   with_server(() => {
     contest = new_contest(applications: 2, readers: 3, length: 1, head_start: 0)
     [ann, bo, cy] = contest.readers else panic("three readers")
     contest.start()
     for reader in [ann, bo] { reader.judge(1, 2) }
-    expect refusal(ann.declare(1)) == (409, "round_finished") and ann.declare(3).status() == 404
-    expect contest.places() == [1] and contest.register() == []
+    expect ann.declare(2).status() == 202 and ann.declare(3).status() == 404
+    expect contest.places() == [1] and contest.register().map(one => one.kind) == ["disclosure"]
 
     contest.add_conflict(1, ann)
     expect admin().get(contest.path).text_at("status") == "judging"
     expect ann.declare(1, "My employer").status() == 204
     expect contest.register().map(one => "{one.by} '{one.reason}' {one.struck_votes}")
-      == ["administrator '' true"]
+      == ["reader '' false", "administrator '' true"]
 
     cy.judge(1, 2)
     expect contest.places() == [1] and ann.declare(1).status() == 204
@@ -254,5 +254,37 @@ test "a conflict that's declared in a finished round changes no vote, and holds 
 
     bo.judge(1, 3)
     expect contest.status() == "finished" and contest.places() == [2, 1]
+  })
+}
+
+test "the administrator makes a disclosure an ordinary conflict, which strikes out votes" {
+  with_server(() => {
+    contest = disclosed_contest(readers: 2)
+    ann = contest.readers[0]
+    [disclosure] = contest.register() else panic("one entry")
+    declared_at = admin().get("{contest.path}/recusals").text_at("recusals.0.at")
+    expect admin().get("{contest.path}/applications/3").json_at("conflicts") == "[]"
+
+    scenarios.move_clock(1h)
+    contest.add_conflict(3, ann)
+    expect contest.register() == [Recusal { ..disclosure, kind: "conflict", struck_votes: true }]
+    expect admin().get("{contest.path}/recusals").text_at("recusals.0.at") == declared_at
+    expect admin().get("{contest.path}/applications/3").json_at("conflicts") == "[\"{ann.id}\"]"
+    expect contest.status() == "judging" and contest.places() == []
+    expect contest.matches()[1] == "2 v 3: open, panel 1, 0-0"
+    expect refusal(contest.take_back(3, ann.id)) == (409, "votes_struck")
+    expect ann.declare(3).status() == 204
+  })
+}
+
+test "a disclosure can leave a match short of readers, until the administrator removes it" {
+  with_server(() => {
+    contest = disclosed_contest(readers: 1)
+    ann = contest.readers[0]
+    contest.set_length(2)
+    expect contest.matches()[1] == "1 v 3: short_of_readers, panel 1, 0-0"
+
+    expect contest.take_back(3, ann.id).status() == 204
+    expect contest.register() == [] and contest.places() == [2] and ann.next() == (1, 3)
   })
 }

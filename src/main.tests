@@ -98,7 +98,7 @@ test "of a vote and two passes that one reader sends at once, one is taken" {
   })
 }
 
-test "a conflict that races with the last vote is declared only if it comes first" {
+test "a conflict that races with the last vote is a disclosure unless it comes first" {
   with_server(() => {
     contest = new_contest(applications: 2, readers: 2)
     [ann, bo] = contest.readers else panic("two readers")
@@ -109,8 +109,8 @@ test "a conflict that races with the last vote is declared only if it comes firs
     (vote, conflict) =
       simulate(only: [], () => tasks.all(() => bo.vote(1, 2), () => ann.declare(1)))
     expect vote.status() == 204
-    expect (conflict.status(), contest.register().size)
-      == if contest.places() == [] { (204, 1) } else { (409, 0) }
+    expect (conflict.status(), contest.register().map(one => one.kind).join(" "))
+      == if contest.places() == [] { (204, "conflict") } else { (202, "disclosure") }
   })
 }
 

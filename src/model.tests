@@ -14,8 +14,15 @@ const hold_minutes = 48 * 60
 data Vote { reader: Int, winner: Int, loser: Int }
 data Hold { reader: Int, pair: (Int, Int), handed_at: Int }
 
-// A conflict has one application, and a pass has two.
-data Entry { reader: Int, applications: List<Int>, by: Text, reason: Text, struck_votes: Bool }
+// A conflict or a disclosure has one application, and a pass has two.
+data Entry {
+  kind: Text,
+  reader: Int,
+  applications: List<Int>,
+  by: Text,
+  reason: Text,
+  struck_votes: Bool,
+}
 
 // Times are in minutes since the round started.
 type Model {
@@ -200,22 +207,25 @@ fn Model.vote(edit self, contest: Contest, vote: Vote) {
 
 fn Model.add_conflict(edit self, contest: Contest, reader: Int, number: Int) {
   contest.add_conflict(number, contest.readers[reader])
-  @note_conflict(reader, number, "administrator", "")
+  at = @enter("conflict", reader, number, "administrator", "")
+  @register[at].kind = "conflict"
+  @strike_out(at)
 }
 
-fn Model.note_conflict(edit self, reader: Int, number: Int, by: Str, reason: Str) {
-  if @has_conflict(reader, number) { return }
+// Returns where the reader's conflict or disclosure is in the register, after adding it if it's
+// new.
+fn Model.enter(edit self, kind: Str, reader: Int, number: Int, by: Str, reason: Str) -> Int {
+  if @find_entry(reader, [number]) is some(at) { return at }
 
-  count = @votes.size
+  @register.push(Entry { kind, reader, applications: [number], by, reason, struck_votes: false })
+  @register.size - 1
+}
+
+fn Model.strike_out(edit self, at: Int) {
+  (reader, number, count) = (@register[at].reader, @register[at].applications[0], @votes.size)
   @votes.retain(vote => vote.reader != reader or not [vote.winner, vote.loser].has(number))
   @holds.retain(hold => hold.reader != reader or not [hold.pair.0, hold.pair.1].has(number))
-  @register.push(Entry {
-    reader,
-    applications: [number],
-    by,
-    reason,
-    struck_votes: @votes.size < count,
-  })
+  if @votes.size < count { @register[at].struck_votes = true }
 }
 
 fn Model.declare(edit self, contest: Contest, reader: Int, number: Int) {
@@ -223,11 +233,16 @@ fn Model.declare(edit self, contest: Contest, reader: Int, number: Int) {
   reply = contest.readers[reader].declare(number, reason)
   if @revoked.has(reader) {
     expect reply.status() == 401
-  } else if @standing().1.is_empty() and not @has_conflict(reader, number) {
-    expect refusal(reply) == (409, "round_finished")
+    return
+  }
+
+  kind = if @standing().1.is_empty() { "disclosure" } else { "conflict" }
+  at = @enter(kind, reader, number, "reader", reason)
+  if @register[at].kind == "disclosure" {
+    expect reply.status() == 202
   } else {
     expect reply.status() == 204
-    @note_conflict(reader, number, "reader", reason)
+    @strike_out(at)
   }
 }
 
@@ -255,6 +270,7 @@ fn Model.pass(edit self, contest: Contest, reader: Int, one: Int, other: Int) {
     expect reply.status() == 204
     @holds.retain(hold => hold.reader != reader)
     @register.push(Entry {
+      kind: "pass",
       reader,
       applications: [low, high],
       by: "reader",
@@ -372,7 +388,7 @@ fn Model.compare_matches(self, contest: Contest) {
 
 fn Model.compare_register(self, contest: Contest) {
   expect contest.register() == @register.map(entry => Recusal {
-    kind: if entry.applications.size == 1 { "conflict" } else { "pass" },
+    kind: entry.kind,
     reader: contest.readers[entry.reader].id,
     name: "Reader {entry.reader}",
     applications: entry.applications,
@@ -426,7 +442,7 @@ fn play_round(kind: Kind, seed: Int) {
   for _ in 0..192 {
     model.pass_time(edit rng)
     (reader, number) = (rng.below(model.readers), rng.below(size) + 1)
-    match rng.below(82) {
+    match rng.below(84) {
       0 | 1 => {
         contest.withdraw(number)
         model.withdrawn.push_unique(number)
@@ -457,6 +473,15 @@ fn play_round(kind: Kind, seed: Int) {
       }
       33..=35 => model.compare_own_view(contest, reader)
       36..=38 => model.set_panel(contest, 2 * rng.below(4) + 1)
+      39 | 40 => if rng.choice(model.register.filter(one => one.kind == "disclosure"))
+          is some(entry) {
+        if rng.below(2) == 0 {
+          model.add_conflict(contest, entry.reader, entry.applications[0])
+        } else {
+          model.declare(contest, entry.reader, entry.applications[0])
+        }
+      }
+      41..=46 if model.standing().1.is_empty() => model.declare(contest, reader, number)
       else => {
         model.ask(contest, reader)
         if rng.below(100) < kind.prompt and model.held_by(reader) is some((a, b)) {

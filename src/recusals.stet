@@ -1,4 +1,4 @@
-// The administrator's register of the conflicts and passes that stand.
+// The administrator's register of the conflicts, disclosures and passes that stand.
 import json { Json }
 import server/http { Request }
 import server/verbs { Verbs }
@@ -11,7 +11,7 @@ pub fn add_routes(edit router: http.Router<Text>) {
 
 const page_size = 200
 
-type Kind = conflict | pass
+type Kind = conflict | disclosure | pass
 
 data Recusal is Json {
   kind: Kind,
@@ -45,7 +45,7 @@ fn conflicts_from(state: State, round: Str, from: Str) -> List<(Text, Recusal)> 
   rows = state.conflicts.all_by(it => it.register).under(round).from((round, from))
   rows.limit(page_size + 1).to_list().map((((_, number, reader), conflict)) => {
     recusal = Recusal {
-      kind: :conflict,
+      kind: if conflict.kind is :disclosure { :disclosure } else { :conflict },
       reader,
       name: name_of(state, reader),
       applications: [number],

@@ -68,13 +68,18 @@ pub type Author = reader | administrator
 
 pub type ConflictKey = (Text, Int, Text)  // a round, an application and a reader
 
+// A disclosure is one that a reader declared in a finished round. It keeps them from the
+// application as any conflict does, but their earlier votes count.
+pub type ConflictKind = ordinary | disclosure
+
 pub data Conflict {
   id: Text,  // Its place in the register, since later ids sort after earlier ones.
   by: Author,
   reason: Reason,
   at: Moment,
   struck_votes: Bool,
-}
+  kind: ConflictKind = :ordinary,
+} where kind is :ordinary or not struck_votes
 
 // Only the time used to be stored. Such a row has no id until `old_conflicts.complete` has run.
 pub Conflict is store.Row {
@@ -164,8 +169,14 @@ pub fn State.reader(self, round: Str, id: Str) -> Reader {
   error.found(if reader.round == round { reader } else { none })
 }
 
+// This counts a disclosure too.
 pub fn State.has_conflict(self, round: Str, pair: Pair, reader: Str) -> Bool {
   @conflicts.has((round, pair.low, reader)) or @conflicts.has((round, pair.high, reader))
+}
+
+fn State.has_ordinary_conflict(self, round: Str, pair: Pair, reader: Str) -> Bool {
+  @conflicts.get((round, pair.low, reader))?.kind is some(:ordinary)
+    or @conflicts.get((round, pair.high, reader))?.kind is some(:ordinary)
 }
 
 // The reader has a conflict with either side that struck out a vote.
@@ -189,8 +200,8 @@ pub State is saved_state.Stored {
 
     no_conflicted_judge = ballots.all_changes(before.ballots, ((round, pair), _, new) => {
       ballot = new else return true
-      ballot.for_low.all(reader => not after.has_conflict(round, pair, reader))
-        and ballot.for_high.all(reader => not after.has_conflict(round, pair, reader))
+      ballot.for_low.all(reader => not after.has_ordinary_conflict(round, pair, reader))
+        and ballot.for_high.all(reader => not after.has_ordinary_conflict(round, pair, reader))
         and ballot.holders.all((reader, _) => not after.has_conflict(round, pair, reader))
     })
 
@@ -199,11 +210,14 @@ pub State is saved_state.Stored {
       no_conflicted_judge,
     )
 
-    is_struck_out = conflicts.all_changes(before.conflicts, ((round, number, reader), was, _) => {
-      was is not none
-        or not ballots.all()
-          .under(round)
-          .any(row => row.key().1.has(number) and row.value().involves(reader))
+    is_struck_out = conflicts.all_changes(before.conflicts, ((round, number, reader), was, new) => {
+      conflict = new else return true
+      was?.kind == conflict.kind or not ballots.all().under(round).any(row => {
+        row.key().1.has(number) and match conflict.kind {
+          :ordinary => row.value().involves(reader)
+          :disclosure => row.value().holders.has(reader)
+        }
+      })
     })
 
     tx.guard_rule("a new conflict strikes out the reader's votes", is_struck_out)
@@ -320,20 +334,19 @@ fn is_turn_of(ballot: Ballot, voter: Str, caller: Str) -> Bool {
   voter == caller and ballot.holders.has(voter)
 }
 
-// In any match of any round, nobody who has a vote or holds the pair has a conflict with either
-// side.
+// In any match of any round, nobody who holds the pair has a conflict with either side, and nobody
+// who has a vote has more than a disclosure. A vote is cast only by a holder, so that came later.
 pub spec fn State.has_no_conflicted_judge(self) -> Bool {
   every key: BallotKey {
     every reader: Text {
-      if @ballots.row(key) is some(ballot)
-          and (ballot.for_low.has(reader)
-            or ballot.for_high.has(reader)
-            or ballot.holders.has(reader)) {
-        @conflicts.row((key.0, key.1.low, reader)) is none
-          and @conflicts.row((key.0, key.1.high, reader)) is none
-      }
+      @heeds_conflict(key, key.1.low, reader) and @heeds_conflict(key, key.1.high, reader)
     }
   }
+}
+
+spec fn State.heeds_conflict(self, key: BallotKey, number: Int, reader: Str) -> Bool {
+  conflict = @conflicts.row((key.0, number, reader)) else return true
+  not @holds(key, reader) and (conflict.kind is :disclosure or not @has_vote(key, reader))
 }
 
 // Nobody who has a vote on a pair, or holds it, has a pass on it.

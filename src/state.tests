@@ -8,6 +8,8 @@ fn conflict(struck_votes: Bool = false) -> Conflict {
   Conflict { id: "1", by: :administrator, reason: "", at: now, struck_votes }
 }
 
+fn disclosure() -> Conflict { Conflict { ..conflict(), kind: :disclosure } }
+
 fn pass() -> Pass { Pass { id: "2", reason: "", at: now } }
 
 // Ann has voted for application 1, Bo holds the pair, Cy has a conflict with 2, and 3 has
@@ -32,12 +34,15 @@ fn midway() -> State {
 }
 
 // Returns the name of the rule that this edit breaks, or "".
-fn broken_by(user_id: Str, make_edit: fn(edit State)) -> Text {
-  before = midway()
+fn broken_from(before: State, user_id: Str, make_edit: fn(edit State)) -> Text {
   var after = copy before, tx = saved_state.fake_tx(user_id, now)
   make_edit(edit after)
   saved_state.run_rules(before, after, edit tx)
   tx.broken_rule?.text() else ""
+}
+
+fn broken_by(user_id: Str, make_edit: fn(edit State)) -> Text {
+  broken_from(midway(), user_id, make_edit)
 }
 
 fn broken_by_ballot(user_id: Str, make_edit: fn(edit Ballot)) -> Text {
@@ -64,6 +69,27 @@ test "a new conflict strikes out the reader's votes" {
     state.conflicts.put(("spring", number, reader), conflict(struck_votes: reader == "ann"))
     _ = state.ballots.update(key, ballot => ballot.strike(reader))
   }) == ""
+}
+
+test "a disclosure leaves its reader a vote but no pair, until it becomes an ordinary conflict" {
+  number = each(1, 2)
+  expect broken_by("", state => state.conflicts.put(("spring", number, "ann"), disclosure())) == ""
+  expect broken_by("", state => state.conflicts.put(("spring", number, "bo"), disclosure()))
+    .starts_with("a new conflict")
+
+  var before = midway()
+  for reader in ["ann", "di"] {
+    before.conflicts.put(("spring", number, reader), disclosure())
+  }
+
+  expect broken_from(
+    before,
+    "",
+    state => state.conflicts.put(("spring", number, "ann"), conflict()),
+  ).starts_with("a new conflict")
+  expect broken_from(before, "di", state => {
+    _ = state.ballots.update(key, ballot => ballot.hand_to("di", now))
+  }).starts_with("nobody judges")
 }
 
 test "nobody holds or votes on a pair that they have passed on" {
