@@ -1,17 +1,11 @@
 # Notes
 
 ## Open questions about the spec
-- **What if a smaller panel would give both sides a majority?** At 2–2, a panel of 3 would have two
-  winners, which rule 3 forbids, and no vote may be dropped. So that match alone gets the smallest panel
-  on which they can't both have one, and shows it as its `panel_size`. That's 5 for 2–2, where the next
-  vote decides, and for 3–2, which is settled at once.
 - **Should a smaller panel settle a match whose side has withdrawn?** It does, since the new size goes
   for every `not_needed` match. But that can change places, even in a finished round. Say that W beat A,
   and withdrew while B led it, and A then beat B. If a smaller panel settles B over W, the three are in a
   circle and B goes ahead of A, as it would have with that panel from the start. The other choice is to
   leave such a match with its old panel.
-- **Who gives up a pair when a smaller panel has too few seats for its holders?** Those who have held it
-  longest, as when a hold lapses, even within their 48 hours. It costs them no pass.
 
 ## Rules that must always hold
 1. While a reader's conflict or disclosure stands, they never hold a pair with that application, or cast
@@ -42,6 +36,10 @@
   If they're a majority of the new panel, the match is settled at once, even if it was `not_needed`.
 - A match's panel changes only when the administrator sends a `panel_size` while it isn't settled, even
   the size that the round already has. So a match that a conflict reopens has the panel that it had.
+- If a smaller panel would give both sides a majority, that match alone gets the smallest panel on which
+  they can't both have one. That's 5 for 2–2, where the next vote decides, and for 3–2, which is settled.
+- When a smaller panel has too few seats for its holders, those who have held the pair longest give it up,
+  even within their 48 hours. It costs them no pass.
 - A larger panel takes no pair from anyone, and no change of size begins an open match's head start again.
 - A conflict that comes after the reader has voted strikes out their votes on that application, and a
   match that loses its majority is played on. That can change places that were already decided, so
