@@ -266,22 +266,35 @@ test "a reader who loses their seat to a smaller panel uses no pass, and may get
   })
 }
 
-// NOTES.md asks the owner about this.
-test "a smaller panel settles a withdrawn application's match too, which can make a circle" {
+test "a match with a withdrawn side keeps its panel, so first place stays as it was" {
   with_server(() => {
-    contest = new_small_contest(panel: 3, applications: 4)
-    [ann, bo, _] = contest.readers else panic("three readers")
+    contest = new_small_contest(panel: 3, applications: 3, readers: 2)
     contest.start()
-    for reader in [ann, bo] { reader.judge(1, 2) }
-    for reader in [ann, bo] { reader.judge(3, 4) }
-    ann.judge(3, 1)
+    for reader in contest.readers { reader.judge(2, 3) }
+    contest.readers[0].judge(1, 2)
+    contest.withdraw(2)
+    for reader in contest.readers { reader.judge(3, 1) }
+    expect contest.status() == "finished" and contest.places() == [3]
+
+    shortlist = contest.shortlist().body
+    contest.set_panel(each(1, 5))
+    expect contest.shortlist().body == shortlist
+    expect contest.matches()[0] == "1 v 2: not_needed, panel 3, 1-0"
+  })
+}
+
+test "a smaller panel doesn't send a finished round back to judging" {
+  with_server(() => {
+    contest = new_small_contest(panel: 3, applications: 4, readers: 2, length: 2)
+    contest.start()
+    for reader in contest.readers { reader.judge(1, 2) }
+    for reader in contest.readers { reader.judge(3, 4) }
+    contest.readers[0].judge(3, 1)
     contest.withdraw(1)
-    for reader in [ann, bo] { reader.judge(2, 3) }
-    expect contest.places() == [2]
+    for reader in contest.readers { reader.judge(2, 3) }
+    expect contest.status() == "finished" and contest.places() == [2, 3]
 
     contest.set_panel(1)
-    expect contest.matches()[1..3]
-      == ["1 v 3: settled, panel 1, 0-1", "2 v 3: settled, panel 3, 2-0"]
-    expect contest.places() == [3]
+    expect contest.status() == "finished" and contest.places() == [2, 3]
   })
 }
