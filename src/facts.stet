@@ -98,7 +98,7 @@ pub spec fn State.needs(self, round: Str, pairs: [Pair]) -> Bool {
   }
 }
 
-spec fn State.length_once_started(self, round: Str) -> Int? {
+pub spec fn State.length_once_started(self, round: Str) -> Int? {
   rules = try @rounds.row(round)
   if rules.has_started { rules.shortlist_length } else { none }
 }

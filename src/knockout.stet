@@ -129,3 +129,12 @@ pub proof fn withdrawal_keeps_places(before: Field, after: Field, number: Int, l
   prove before.running(was) == places + before.running(was)[places.size..]
   prove if not places.has(number) { places.filter(placed => placed != number) == places }
 }
+
+// A shortlist of any length has the places that it had, and if it was finished, it still is.
+pub spec fn Field.keeps_places_of(self, earlier: Field) -> Bool {
+  every length: Size {
+    earlier.places(length).is_prefix_of(@places(length))
+      and (not earlier.needs(length).is_empty()
+        or (@places(length) == earlier.places(length) and @needs(length).is_empty()))
+  }
+}

@@ -5,6 +5,7 @@ import server/http { Created, Reply, Request, Response }
 import server/verbs { Verbs }
 import ./access { Admin }
 import ./ballot { PanelSize }
+import ./bracket { Field }
 import ./state {
   BallotKey, database, HeadStartMinutes, PassAllowance, Round, ShortlistLength, State, Title,
 }
@@ -108,6 +109,19 @@ fn apply(edit state: State, round: Str, changes: Changes, now: Moment) {
   claim identical(state, State { ..old state, rounds: state.rounds, ballots: state.ballots })
   claim if succeeds and changes.panel_size is some(size) {
     state.rounds.row(round)?.panel_size == size
+  }
+
+  // Only a new length can take away a place that's decided, or reopen a finished round.
+  claim every before: Field {
+    every after: Field {
+      if succeeds and (old state).has_field(round, before) and state.has_field(round, after) {
+        after.keeps_places_of(before)
+      }
+    }
+  }
+
+  claim if changes.shortlist_length is none {
+    state.length_once_started(round) == (old state).length_once_started(round)
   }
 
   // No vote comes or goes.
