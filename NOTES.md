@@ -1,11 +1,7 @@
 # Notes
 
 ## Open questions about the spec
-- **Should a smaller panel settle a match whose side has withdrawn?** It does, since the new size goes
-  for every `not_needed` match. But that can change places, even in a finished round. Say that W beat A,
-  and withdrew while B led it, and A then beat B. If a smaller panel settles B over W, the three are in a
-  circle and B goes ahead of A, as it would have with that panel from the start. The other choice is to
-  leave such a match with its old panel.
+None.
 
 ## Rules that must always hold
 1. While a reader's conflict or disclosure stands, they never hold a pair with that application, or cast
@@ -28,12 +24,15 @@
 11. No reader is shown another's conflicts or passes.
 12. Changing the panel size changes no vote.
 13. Changing the panel size never reopens a settled match, or changes its result.
+14. Changing only the panel size never changes or removes a place that's already decided.
 
 ## Other rules that a user would notice
 - The full panel is an odd number of seats on each match, which the administrator chooses for the
   round. Conflicts and passes never shrink it, so a match that runs out of readers waits for another.
 - A new panel size goes for every later match, and for each that isn't settled, whose votes still count.
   If they're a majority of the new panel, the match is settled at once, even if it was `not_needed`.
+- A match with a withdrawn side keeps its panel. If an earlier build let a smaller one settle it, it stays
+  settled.
 - A match's panel changes only when the administrator sends a `panel_size` while it isn't settled, even
   the size that the round already has. So a match that a conflict reopens has the panel that it had.
 - If a smaller panel would give both sides a majority, that match alone gets the smallest panel on which
@@ -57,7 +56,7 @@
 - The bracket is seeded in the order that applications were entered, and takes no more of them once
   the round has started. A withdrawn one still counts toward the round's 2,000.
 - If the settled comparisons go in a circle, the bracket's order decides. That takes a late conflict, or
-  a smaller panel that settles a withdrawn application's match.
+  an earlier build's settling of a withdrawn application's match.
 - A reader belongs to one round, and can be added at any time. Two readers of a round can't have the
   same name, ignoring case and spaces at either end. Any other spelling counts as another person.
 - A reader sees the titles in their round, and the summaries of only the pair that they hold. They never

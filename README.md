@@ -82,9 +82,10 @@ A disclosure changes no vote or place. If the round reopens, it keeps the reader
 conflict does. Look for disclosures in the register, and `PUT` the conflict if their votes should go.
 
 A new `panel_size` goes for later matches and for each that isn't settled, and the votes already cast
-still count. A settled match keeps its result and its panel. A smaller panel can settle a match at once,
-and takes the pair from any readers whose seats are gone. If both sides would have a majority of it, as at
-2–2 on a panel of 3, that match gets the smallest panel on which they don't, here 5.
+still count. A settled match keeps its result and its panel, and a match with a withdrawn side keeps its
+panel too. A smaller panel can settle a match at once, and takes the pair from any readers whose seats are
+gone. If both sides would have a majority of it, as at 2–2 on a panel of 3, that match gets the smallest
+panel on which they don't, here 5.
 
 A round has at most 2,000 applications, 1,000 readers, a panel of 99, a head start of a week and 100
 passes for each reader. A title, a name or a reason has up to 200 characters, and a summary up to 20,000.
@@ -106,7 +107,7 @@ Proved for every route:
 - A match has a winner exactly when one side has more than half of its panel, and is closed from that
   moment. It never has two winners. No more readers hold a pair than the fewest votes that could settle it.
 - A new match has the panel size that its round has then, and a match's panel doesn't change while it's
-  settled, or in the change that reopens it.
+  settled, in the change that reopens it, or once a side has withdrawn.
 - Withdrawing an application changes no vote in any match, so every settled comparison stays.
 - After every change, the open matches are exactly those that the bracket asks for, given the stored
   votes. None has a withdrawn side, and nobody holds a pair that isn't open.
@@ -130,11 +131,12 @@ Proved of conflicts and passes:
 
 Proved of changing a round's panel size:
 - It changes no vote. A settled match stays closed, with the same winner and panel, and a match is only
-  ever won by the side that has more votes. The places can still change: a smaller panel can settle a
-  withdrawn application's match, and so reorder a finished shortlist or send its round back to `judging`.
-- Each of the round's unsettled matches gets the new size. If both sides would have a majority of that,
-  it gets the smallest size that avoids it. No other match's panel changes, and none does in a `PATCH`
-  that has no `panel_size`.
+  ever won by the side that has more votes.
+- Unless the `PATCH` has a new length too, each place that was decided stays as it was, and a finished
+  round stays finished.
+- Each of the round's unsettled matches gets the new size, unless a side has withdrawn. If both sides would
+  have a majority of that, it gets the smallest size that avoids it. No other match's panel changes, and
+  none does in a `PATCH` that has no `panel_size`.
 - Passes and conflicts stay as they are.
 - Giving a match its new size takes the pair only from readers whose seats are gone, and doesn't begin
   its head start again. The `PATCH` then works out which matches are needed, and it's only tested that
@@ -184,8 +186,7 @@ Only tested:
   another's conflicts or passes.
 - The upgrade of old data, on a store that the earlier build wrote (src/old_conflicts.tests).
 - That a whole round takes no more matches than a knockout needs, and none whose result follows from
-  the others. Neither holds once a late conflict has struck out a majority, and the second may not once a
-  smaller panel has settled a withdrawn application's match (NOTES.md).
+  the others. Neither holds once a late conflict has struck out a majority (NOTES.md).
 - That a reader who doesn't hold a pair can't tell which side is ahead in it (src/privacy.tests).
 - Who may call which route, that other valid requests are accepted, and what the other replies say.
 - That an acknowledged vote, pass or change of panel survives crashes, disk faults and calls that overlap.

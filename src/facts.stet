@@ -55,6 +55,12 @@ pub spec fn State.has_withdrawn(self, round: Str, number: Int) -> Bool {
     and @applications.row((round, number))?.withdrawal is not none
 }
 
+// The match isn't settled, and both of its sides are still in the running.
+pub spec fn State.is_undecided(self, key: BallotKey) -> Bool {
+  not (@has_won(key, key.1.low) or @has_won(key, key.1.high))
+    and not (@has_withdrawn(key.0, key.1.low) or @has_withdrawn(key.0, key.1.high))
+}
+
 // No majority in the round backs the side with the lower score.
 pub spec fn State.votes_agree_with(self, round: Str, scores: [Int]) -> Bool {
   every pair: Pair {

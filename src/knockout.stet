@@ -138,3 +138,21 @@ pub spec fn Field.keeps_places_of(self, earlier: Field) -> Bool {
         or (@places(length) == earlier.places(length) and @needs(length).is_empty()))
   }
 }
+
+// `after` is `before` with more results, each in a match that was neither settled nor forfeited.
+pub spec fn adds_results(before: Field, after: Field) -> Bool {
+  after.size == before.size
+    and (every number: Int { after.withdrawn.get(number) == before.withdrawn.get(number) })
+    and (every win in before.wins { after.wins.has(win) })
+    and every win in after.wins {
+      before.wins.has(win) or before.meeting(win.0, win.1) is :undecided
+    }
+}
+
+pub proof fn new_results_keep_places(before: Field, after: Field) {
+  require adds_results(before, after)
+  claim after.keeps_places_of(before)
+
+  order_grows(before, after, 1, before.size + 1)
+  same_running(before, after, before.order(1, before.size + 1).ranked)
+}

@@ -289,7 +289,7 @@ fn Model.set_panel(edit self, contest: Contest, size: Int) {
   contest.set_panel(size)
   @panel = size
   for (a, b) in @panels.keys() {
-    if @beat(a, b) or @beat(b, a) { continue }
+    if @beat(a, b) or @beat(b, a) or @withdrawn.has(a) or @withdrawn.has(b) { continue }
 
     @panels[(a, b)] = size
     while @beat(a, b) and @beat(b, a) { @panels[(a, b)] += 2 }

@@ -118,6 +118,8 @@ fn apply(edit state: State, round: Str, changes: Changes, now: Moment) {
         after.keeps_places_of(before)
       }
     }
+  } by {
+    bracket.new_results_keep_places(before, after)
   }
 
   claim if changes.shortlist_length is none {
@@ -148,16 +150,18 @@ fn apply(edit state: State, round: Str, changes: Changes, now: Moment) {
       and (not state.has_won(key, key.1.high) or for_high > for_low)
   }
 
-  // The size goes for just this round's unsettled matches, unless both sides would have a majority.
+  // The size goes for just this round's undecided matches, unless both sides would have a majority.
   claim every key: BallotKey {
     if succeeds and (old state).ballots.row(key) is some(was) {
       fewer = min(was.for_low.size, was.for_high.size)
       state.ballots.row(key)?.panel_size
-        == if key.0 == round and was.winner() is none and changes.panel_size is some(size) {
-          if 2 * fewer > size { 2 * fewer + 1 } else { size }
-        } else {
-          was.panel_size
-        }
+        == if key.0 == round
+            and (old state).is_undecided(key)
+            and changes.panel_size is some(size) {
+              if 2 * fewer > size { 2 * fewer + 1 } else { size }
+            } else {
+              was.panel_size
+            }
     }
   }
 

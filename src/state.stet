@@ -169,6 +169,11 @@ pub fn State.reader(self, round: Str, id: Str) -> Reader {
   error.found(if reader.round == round { reader } else { none })
 }
 
+pub fn State.has_withdrawn_side(self, round: Str, pair: Pair) -> Bool {
+  @applications.get((round, pair.low))?.withdrawal is not none
+    or @applications.get((round, pair.high))?.withdrawal is not none
+}
+
 // This counts a disclosure too.
 pub fn State.has_conflict(self, round: Str, pair: Pair, reader: Str) -> Bool {
   @conflicts.has((round, pair.low, reader)) or @conflicts.has((round, pair.high, reader))
@@ -273,18 +278,19 @@ pub State is saved_state.Stored {
       tx.keeps_rule("a reader casts only their own vote, on a pair that they hold", own_votes)
     proved require kept_own_votes
 
-    full_panel = ballots.all_changes(before.ballots, ((round, _), was, new) => {
+    full_panel = ballots.all_changes(before.ballots, ((round, pair), was, new) => {
       later = new else return false
       wanted = rounds.get(round)?.panel_size
       earlier = was else return later.panel_size == wanted
       later.panel_size == earlier.panel_size
         or (earlier.winner() is none
+          and not before.has_withdrawn_side(round, pair)
           and wanted is some(size)
           and later.panel_size == earlier.panel_for(size))
     })
 
     kept_full_panel = tx.keeps_rule(
-      "a match gets its panel from its round, and keeps it while it's settled",
+      "a match gets its panel from its round, and keeps it while it's settled or a side has withdrawn",
       full_panel,
     )
     proved require kept_full_panel
@@ -294,10 +300,7 @@ pub State is saved_state.Stored {
     proved require kept_withdrawals_stay
 
     entrants_are_running = ballots.all_changes(before.ballots, ((round, pair), _, new) => {
-      new?.open_since is none
-        or [pair.low, pair.high].all(
-          number => applications.get((round, number))?.withdrawal is none
-        )
+      new?.open_since is none or not after.has_withdrawn_side(round, pair)
     })
       and applications.all_changes(before.applications, ((round, number), _, new) => {
         new?.withdrawal is none

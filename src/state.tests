@@ -150,6 +150,14 @@ test "a settled match keeps its panel" {
   expect (tx.broken_rule?.text() else "").contains("while it's settled")
 }
 
+test "a match with a withdrawn side keeps its panel" {
+  forfeited: BallotKey = ("spring", each(Pair { low: 1, high: 3 }, Pair { low: 3, high: 4 }))
+  var before = midway()
+  before.ballots.put(forfeited, Ballot(3))
+  expect broken_from(before, "", state => state.ballots.put(forfeited, Ballot(5)))
+    .contains("a side has withdrawn")
+}
+
 test "a withdrawal is final" {
   expect broken_by("", state => state.applications.put(("spring", 3), Application {
     title: "Choir",

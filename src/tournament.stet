@@ -184,11 +184,13 @@ pub fn start(edit state: State, round: Str, now: Moment) {
 }
 
 // Gives each of the round's unsettled matches this panel. That may settle some, so call `advance`
-// afterward.
+// afterward. One with a withdrawn side is left alone, since places may rest on its forfeit.
 pub fn resize_panels(edit state: State, round: Str, panel_size: PanelSize) {
   claim identical(state, State { ..old state, ballots: state.ballots })
   claim every key: BallotKey {
-    if key.0 == round and (old state).ballots.row(key) is some(was) and was.winner() is none {
+    if key.0 == round
+        and (old state).ballots.row(key) is some(was)
+        and (old state).is_undecided(key) {
       state.ballots.row(key) is some(ballot) and ballot.is_resized(was, panel_size)
     } else {
       identical(state.ballots.row(key), (old state).ballots.row(key))
@@ -200,7 +202,7 @@ pub fn resize_panels(edit state: State, round: Str, panel_size: PanelSize) {
     invariant every other: BallotKey {
       if keys[..done].has(other)
           and (old state).ballots.row(other) is some(was)
-          and was.winner() is none {
+          and (old state).is_undecided(other) {
         state.ballots.row(other) is some(ballot) and ballot.is_resized(was, panel_size)
       } else {
         identical(state.ballots.row(other), (old state).ballots.row(other))
@@ -208,7 +210,7 @@ pub fn resize_panels(edit state: State, round: Str, panel_size: PanelSize) {
     }
 
     var ballot = state.ballots.get(key) else panic("the key was just listed")
-    if ballot.winner() is not none { continue }
+    if ballot.winner() is not none or state.has_withdrawn_side(round, key.1) { continue }
 
     ballot.resize(panel_size)
     state.ballots.put(key, ballot)

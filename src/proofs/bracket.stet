@@ -165,7 +165,7 @@ proof fn same_order(one: Field, other: Field, from: Int, to: Int) {
 }
 
 proof fn same_running(one: Field, other: Field, numbers: [Int]) {
-  require one.has_facts_of(other)
+  require every number: Int { one.withdrawn.get(number) == other.withdrawn.get(number) }
   claim one.running(numbers) == other.running(numbers)
 
   if numbers.size > 0 { same_running(one, other, numbers[..numbers.size - 1]) }
