@@ -7,7 +7,7 @@
 import server/scenarios { kill, start }
 import ./ballot { Ballot }
 import ./bracket { Pair }
-import ./scenes { Contest, admin, new_reader, refusal, with_files }
+import ./scenes { Contest, admin, new_reader, old_round, refusal, with_files }
 import ./state { Conflict }
 
 with scenarios
@@ -21,10 +21,6 @@ fn with_old_data(scene: fn()) {
     [("data/state.0", state_0), ("data/state.1", state_1), ("data/state.end", state_end)],
     scene,
   )
-}
-
-fn old_round(index: Int) -> Contest {
-  Contest { path: "/rounds/{admin().get("/rounds").text_at("rounds.{index}.id")}", readers: [] }
 }
 
 fn in_brief(contest: Contest) -> List<Text> {

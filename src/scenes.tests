@@ -98,6 +98,11 @@ pub fn new_contest(
   Contest { path, readers: List.filled_by(readers, i => new_reader(path, "Reader {i}")) }
 }
 
+// One of the rounds that were in the store at the start.
+pub fn old_round(index: Int) -> Contest {
+  Contest { path: "/rounds/{admin().get("/rounds").text_at("rounds.{index}.id")}", readers: [] }
+}
+
 pub fn Contest.start(self) { expect admin().post("{@path}/start", "").status() == 200 }
 
 pub fn Contest.add_conflict(self, number: Int, reader: Volunteer) {

@@ -1,0 +1,54 @@
+// test/old_rounds is a store that was written by the last release that had no disclosures. It has
+// three rounds, each with one place and no head start.
+// - Circle: of three applications, 2 beat 3 and withdrew while 1 led it, and 3 beat 1. A smaller
+//   panel then settled 1 over 2.
+// - Twins: of three applications, on a panel of 3, "Ann Lee" and "Ann  Lee" both voted 2 over 3.
+// - Waiting: of eight applications, on a panel of 1, Ann has a conflict with 1. She voted 3 over 4,
+//   5 over 6, 7 over 8 and 5 over 7. Then 5 withdrew, and she was told to wait.
+import server/scenarios { as_user }
+import ./scenes { Contest, Volunteer, admin, old_round, with_files, with_token }
+
+with scenarios
+
+const state_0: [u8] = embed "../test/old_rounds/state.0"
+const state_1: [u8] = embed "../test/old_rounds/state.1"
+const state_end: [u8] = embed "../test/old_rounds/state.end"
+
+const twins_tokens: List<Text> = [
+  "c3420385780040b8fbd44c60624efbff", "56e83daa11b44a4d8a10cc87d29463c0",
+]
+
+fn with_old_rounds(scene: fn()) {
+  with_files(
+    [("data/state.0", state_0), ("data/state.1", state_1), ("data/state.end", state_end)],
+    scene,
+  )
+}
+
+test "a withdrawn application's match that a smaller panel settled stays settled" {
+  with_old_rounds(() => {
+    circle = old_round(0)
+    circle.set_panel(3)
+    expect circle.matches()[0] == "1 v 2: settled, panel 1, 1-0" and circle.places() == [1]
+  })
+}
+
+test "stored twins keep their names and votes, and judge on with old tokens or new" {
+  is_renewed = each(false, true)
+  with_old_rounds(() => {
+    twins = old_round(1)
+    for i, name in ["Ann Lee", "Ann  Lee"] {
+      var client = as_user("twin {i}").with_header("authorization", "Bearer {twins_tokens[i]}")
+      id = client.get("/me").text_at("id")
+      if is_renewed {
+        expect admin().delete("{twins.path}/readers/{id}/token").status() == 204
+        client = with_token("twin {i}", admin().post("{twins.path}/readers/{id}/token", ""))
+      }
+
+      expect client.get("/me").text_at("name") == name
+      Volunteer { id, client }.judge(2, 1)
+    }
+
+    expect twins.matches() == ["1 v 2: settled, panel 3, 0-2", "2 v 3: settled, panel 3, 2-0"]
+  })
+}
