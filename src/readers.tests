@@ -1,5 +1,5 @@
 import server/scenarios { count_writes_containing }
-import ./scenes { admin, new_contest, new_reader, new_round, with_server, with_token }
+import ./scenes { admin, new_contest, new_reader, new_round, refusal, with_server, with_token }
 
 with scenarios
 
@@ -14,12 +14,41 @@ test "a reader signs in with their token, and isn't the administrator" {
   })
 }
 
+fn enter(round: Str, name: Str) -> scenarios.Reply {
+  admin().post("{round}/readers", json.object().put("name", name).finish())
+}
+
 test "one person can't be entered twice in a round" {
   with_server(() => {
     (spring, fall) = (new_round(), new_round())
     _ = new_reader(spring, "Ann")
     expect admin().post("{spring}/readers", `{"name":" ANN"}`).text_at("error") == "name_taken"
     expect admin().post("{fall}/readers", `{"name":"Ann"}`).status() == 201
+  })
+}
+
+test "a name that's pasted with other spaces is the same person" {
+  with_server(() => {
+    round = new_round()
+    _ = new_reader(round, "Ann Lee")
+    for name in [
+      `Ann  Lee`,
+      `ann\u00a0lee`,
+      `Ann\tLee`,
+      `Ann Lee\u200b`,
+      `\ufeff Ann Lee`,
+      `Ann \u200b Lee`,
+    ] {
+      expect refusal(admin().post("{round}/readers", "\{\"name\":\"{name}\"}"))
+        == (409, "name_taken")
+    }
+
+    for name in ["AnnLee", "Ann Leigh", "IŞIK", "Işık"] {
+      expect enter(round, name).status() == 201
+    }
+
+    elsewhere = enter(new_round(), "Ann  Lee")
+    expect elsewhere.status() == 201 and elsewhere.text_at("name") == "Ann  Lee"
   })
 }
 
