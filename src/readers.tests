@@ -1,3 +1,5 @@
+import random
+import unicode
 import server/scenarios { count_writes_containing }
 import ./scenes { admin, new_contest, new_reader, new_round, refusal, with_server, with_token }
 
@@ -49,6 +51,63 @@ test "a name that's pasted with other spaces is the same person" {
 
     elsewhere = enter(new_round(), "Ann  Lee")
     expect elsewhere.status() == 201 and elsewhere.text_at("name") == "Ann  Lee"
+  })
+}
+
+const invisible = "\u{ad}\u{200b}\u{200c}\u{200d}\u{200e}\u{200f}\u{2060}\u{feff}"
+const spaces = " \t\n\r\u{85}\u{a0}\u{1680}\u{2000}\u{200a}\u{2028}\u{202f}\u{205f}\u{3000}"
+
+// From `fewest` to two of these characters.
+fn a_few_of(chars: Str, fewest: Int, edit rng: random.Rng) -> Text {
+  var run = ""
+  for _ in 0..fewest + rng.below(3 - fewest) {
+    run.push_char(rng.choice(chars.char_list()) else panic("there are some"))
+  }
+
+  run
+}
+
+// The name with any case, spacing, invisible characters and way of typing its accents.
+fn pasted(name: Str, edit rng: random.Rng) -> Text {
+  spaced = " {name} ".replace(
+    " ",
+    a_few_of(spaces + invisible, 0, edit rng) + a_few_of(spaces, 1, edit rng),
+  )
+  var text = a_few_of(invisible, 0, edit rng)
+  for char in [name, spaced, unicode.nfd(spaced)][rng.below(3)].chars {
+    text.push_char(if rng.below(2) == 0 { char } else { unicode.upper_char(char) })
+    text.add(a_few_of(invisible, 0, edit rng))
+  }
+
+  text
+}
+
+test "however names are pasted, each person is entered once, and nobody is taken for another" {
+  people: List<Text> = [
+    "ann lee",
+    "annlee",
+    "an nlee",
+    "ann\u{2010}lee",
+    "ann",
+    "zoë de la o",
+    "zoe de la o",
+  ]
+  seed = each(0..10)
+  with_server(() => {
+    round = new_round()
+    var rng = random.new(seed), entered = Set<Text>()
+    for _ in 0..40 {
+      person = people[rng.below(people.size)]
+      name = pasted(person, edit rng)
+      reply = enter(round, name)
+      expect if entered.has(person) {
+        refusal(reply) == (409, "name_taken")
+      } else {
+        reply.text_at("name") == name
+      }
+
+      entered.add(person)
+    }
   })
 }
 
