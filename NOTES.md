@@ -57,8 +57,8 @@ None.
   the round has started. A withdrawn one still counts toward the round's 2,000.
 - If the settled comparisons go in a circle, the bracket's order decides. That takes a late conflict, or
   an earlier build's settling of a withdrawn application's match.
-- A reader belongs to one round, and can be added at any time. Two readers of a round can't have the
-  same name, ignoring case and spaces at either end. Any other spelling counts as another person.
+- A reader belongs to one round, and can be added at any time. A new one can't have the name of
+  another in the round, even one whose token is revoked. README.md says how names are compared.
 - A reader sees the titles in their round, and the summaries of only the pair that they hold. They never
   see a tally, a place or another reader.
 - A reader may still work some things out. Being offered a seat can tell them that others disagreed, and

@@ -78,6 +78,11 @@ header within a day isn't done again, except for `POST /next`, which ignores tha
 | `POST /votes` | `winner` and `loser`, by number. It gets 409 `already_voted` or `not_your_pair` unless they hold that pair |
 | `POST /passes` | `pair`, as two numbers, and optionally `reason`. It gives back the pair that they hold, or gets 409 `not_your_pair` or `no_passes_left` |
 
+A new reader gets 409 `name_taken` if the round has one of that name. Names are shown as they were entered.
+They're compared without U+00AD, U+200B to U+200F, U+2060 and U+FEFF, with each run of white space as one
+space, and ignoring case, spaces at either end and how an accent was typed. Other spellings, such as "IŞIK"
+and "Işık", count as two people. Twins that an earlier build stored stay two readers, with their votes.
+
 A disclosure changes no vote or place. If the round reopens, it keeps the reader from that application as a
 conflict does. Look for disclosures in the register, and `PUT` the conflict if their votes should go.
 
@@ -174,6 +179,7 @@ Proved of a reader's six routes (src/privacy.stet):
 
 Checked by the store at every change, and not proved:
 - A reader holds only one pair, only in their own round, and only while they have a token.
+- No new reader has the name of another in their round. How names are compared is only tested.
 
 Only tested:
 - That a pass, a disclosure or a conflict that struck out no vote stays until the administrator removes

@@ -6,7 +6,7 @@
 // - Waiting: of eight applications, on a panel of 1, Ann has a conflict with 1. She voted 3 over 4,
 //   5 over 6, 7 over 8 and 5 over 7. Then 5 withdrew, and she was told to wait.
 import server/scenarios { as_user }
-import ./scenes { Contest, Volunteer, admin, old_round, with_files, with_token }
+import ./scenes { Contest, Volunteer, admin, old_round, refusal, with_files, with_token }
 
 with scenarios
 
@@ -49,6 +49,8 @@ test "stored twins keep their names and votes, and judge on with old tokens or n
       Volunteer { id, client }.judge(2, 1)
     }
 
+    expect refusal(admin().post("{twins.path}/readers", `{"name":"Ann   Lee"}`))
+      == (409, "name_taken")
     expect twins.matches() == ["1 v 2: settled, panel 3, 0-2", "2 v 3: settled, panel 3, 2-0"]
   })
 }

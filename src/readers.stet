@@ -36,7 +36,7 @@ fn add(admin: Admin, request: Request, round: Str, new: NewReader) -> Response {
 
     id = tx.new_id()
     reader = Reader { round, name: new.name, token_hash: codec.hex(token.hash) }
-    if state.readers.has_conflict(id, reader) {
+    if state.readers.count_by(it => it.name, reader.name_key()) > 0 {
       fail error.conflict("This round already has a reader of that name.", code: "name_taken")
     }
 

@@ -47,6 +47,18 @@ pub data Reader { round: Text, name: Title, token_hash: Text? }
 
 pub fn Reader.is_active(self) -> Bool { @token_hash is not none }
 
+// Two readers with the same key count as one person.
+pub fn Reader.name_key(self) -> (Text, Text) {
+  var visible = ""
+  for char in @name.chars {
+    if char is not '\u{ad}' | '\u{200b}'..='\u{200f}' | '\u{2060}' | '\u{feff}' {
+      visible.push_char(char)
+    }
+  }
+
+  (@round, unicode.name_key(unicode.words(visible).join(" ")))
+}
+
 pub data ReaderIndexes {
   round: store.Index<Text>,
   name: store.Index<(Text, Text)>,
@@ -57,8 +69,8 @@ pub ReaderIndexes is store.Indexes<Text, Reader> {
   fn add_keys(edit self, _id: Text, reader: Reader) {
     @round.add(reader.round)
 
-    // Someone who was entered twice could vote twice.
-    @name.add_unique((reader.round, unicode.name_key(reader.name)))
+    // It isn't unique, since an earlier build stored twins. `State.rules` refuses new ones.
+    @name.add(reader.name_key())
     if reader.token_hash is some(hash) { @token_hash.add_unique(hash) }
   }
 }
@@ -318,6 +330,15 @@ pub State is saved_state.Stored {
       })
 
     tx.guard_rule("only an active reader of a round holds one of its pairs", holders_are_active)
+
+    // Someone who was entered twice could vote twice.
+    no_new_twin = readers.all_new_values(
+      before.readers,
+      reader => reader.name_key(),
+      key => readers.count_by(it => it.name, key) == 1,
+    )
+
+    tx.guard_rule("nobody is entered twice in a round", no_new_twin)
 
     if not tx.skips_proof {
       proved require if before.has_no_conflicted_judge() { after.has_no_conflicted_judge() }

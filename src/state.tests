@@ -201,3 +201,12 @@ test "only an active reader of a round holds one of its pairs" {
 
   expect broken_by_ballot("ed", ballot => ballot.hand_to("ed", now)).starts_with("only an active")
 }
+
+test "nobody is entered twice in a round" {
+  (id, round) = (each("cy", "ed"), each("spring", "fall"))
+  expect broken_by("", state => state.readers.put(id, Reader {
+    round,
+    name: "Ann\u{200b}",
+    token_hash: id,
+  })) == if round == "spring" { "nobody is entered twice in a round" } else { "" }
+}
