@@ -83,3 +83,21 @@ test "a round can do without the head start" {
     expect new_reader(path, "Bo").next() == (1, 2)
   })
 }
+
+test "a round with no head start keeps no seat when the clock is set back" {
+  (step, restarts) = each((10m, false), (24h, true))
+  with_server(() => {
+    contest = new_contest(applications: 3, readers: 2, length: 1, panel: 1, head_start: 0)
+    [ann, bo] = contest.readers else panic("two readers")
+    contest.start()
+    ann.judge(2, 3)
+
+    move_clock(-step)
+    if restarts {
+      scenarios.kill()
+      scenarios.start([])
+    }
+
+    expect bo.next() == (1, 2)
+  })
+}
