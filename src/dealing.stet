@@ -81,12 +81,15 @@ spec fn how_many_known(state: State, key: BallotKey, reader: Str) -> Int {
     + if state.readings.row((key.0, key.1.high, reader)) is none { 0 } else { 1 }
 }
 
-// There's a seat for the reader, and either they know one of the pair or its head start is over.
+// There's a seat for the reader, and they know one of the pair, or its head start is over, or the
+// round has none, whatever the time.
 pub spec fn is_entitled(state: State, key: BallotKey, reader: Str, now: Moment) -> Bool {
   rules = state.rounds.row(key.0) else return false
   opened = state.ballots.row(key)?.open_since else return false
   has_seat_for(state, key, reader, now)
-    and (how_many_known(state, key, reader) > 0 or now - opened >= 1m * rules.head_start_minutes)
+    and (how_many_known(state, key, reader) > 0
+      or now - opened >= 1m * rules.head_start_minutes
+      or rules.head_start_minutes == 0)
 }
 
 // Of the matches that the reader may have, returns the first of those that they know the most of.
