@@ -92,6 +92,9 @@ panel too. A smaller panel can settle a match at once, and takes the pair from a
 gone. If both sides would have a majority of it, as at 2–2 on a panel of 3, that match gets the smallest
 panel on which they don't, here 5.
 
+With `head_start_minutes` 0, no seat is ever kept. A real head start and a reader's hold go by the
+machine's clock, so setting that back may lengthen them.
+
 A round has at most 2,000 applications, 1,000 readers, a panel of 99, a head start of a week and 100
 passes for each reader. A title, a name or a reason has up to 200 characters, and a summary up to 20,000.
 
@@ -166,9 +169,9 @@ Proved of the bracket, for any settled comparisons and withdrawals:
 
 Proved of a reader's next pair:
 - A new one is open, has a free seat, and is one that they may judge.
-- They aren't kept waiting if there's such a pair and either they know one of its applications or its
-  head start is over. Nor are they handed a pair of which they know fewer. Recording which applications
-  they know is only tested.
+- They aren't kept waiting if there's such a pair and they know one of its applications, or its head
+  start is over, or the round has none. Nor are they handed a pair of which they know fewer. Recording
+  which applications they know is only tested.
 - Handing it over takes no pair from a reader who has had it for less than 48 hours.
 - The reply shows just the two applications of a pair that they hold, each with its own title and summary.
 

@@ -131,7 +131,8 @@ fn choose(state: State, round: Str, reader: Str, now: Moment) -> Pair? {
     known = [pair.low, pair.high].count(number => state.readings.has((round, number, reader)))
     if known <= most_known or not may_join(state, round, pair, ballot, reader) { continue }
 
-    is_new = ballot.open_since is some(opened) and now - opened < head_start
+    // The clock may have been set back since it opened.
+    is_new = head_start > 0s and ballot.open_since is some(opened) and now - opened < head_start
     if known == 0
         and is_new
         and familiar_readers(state, round, pair, ballot) >= ballot.free_seats(now) {
