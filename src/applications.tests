@@ -1,6 +1,6 @@
 import json
 import server/scenarios { kill, start }
-import ./scenes { admin, by_number, new_contest, new_round, with_server }
+import ./scenes { admin, by_number, new_contest, new_reader, new_round, with_server }
 
 with scenarios
 
@@ -80,5 +80,23 @@ test "a round from which everyone withdraws ends with no places" {
     contest.withdraw(1)
     expect contest.places() == [] and contest.readers[0].next_status() == "finished"
     expect admin().post("{contest.path}/applications/3/withdraw", "").status() == 404
+  })
+}
+
+test "a withdrawn application's replacement is sought before its opponent is known" {
+  with_server(() => {
+    contest = new_contest(applications: 8, readers: 1, length: 1, panel: 1, head_start: 0)
+    ann = contest.readers[0]
+    contest.add_conflict(1, ann)
+    contest.start()
+    for (winner, loser) in [(3, 4), (5, 6), (7, 8), (5, 7)] { ann.judge(winner, loser) }
+    contest.withdraw(5)
+    ann.judge(6, 7)
+    expect ann.next_status() == "wait"
+
+    bo = new_reader(contest.path, "Bo")
+    for (winner, loser) in [(1, 2), (1, 3), (6, 1)] { bo.judge(winner, loser) }
+    expect contest.status() == "finished" and contest.places() == [6]
+    expect contest.shortlist().int_at("comparisons.size") == 8
   })
 }
