@@ -142,3 +142,39 @@ test "no match is asked for if its result follows from the others, or a side is 
     }
   }
 }
+
+// Whether some results of the other matches would finish the shortlist with this one unplayed.
+fn Field.can_do_without(self, pair: Pair, length: Size) -> Bool {
+  needed = shortlist(self, length).needed
+  other = needed.first_where(asked => asked != pair) else return needed.is_empty()
+  [true, false].any(low_wins => {
+    var later = copy self
+    later.settle(other, low_wins)
+    later.can_do_without(pair, length)
+  })
+}
+
+// Settles a match that's asked for, or withdraws an application, most often one that has won.
+fn Field.step(edit self, edit rng: random.Rng) {
+  pair = rng.choice(shortlist(self, @size).needed) else return
+  match rng.below(10) {
+    0 => @withdraw(rng.below(@size) + 1)
+    1 | 2 => @withdraw(rng.choice(@wins.keys())?.0 else pair.low)
+    else => @settle(pair, rng.below(2) == 0)
+  }
+}
+
+test "a match is asked for exactly when the next place can't be given without it" {
+  var field = new_field(each(3..=10)), rng = random.new(each(0..60))
+  for _ in 0..20 {
+    field.step(edit rng)
+    length = shortlist(field, field.size).ranked.size + 1
+    needed = shortlist(field, length).needed
+    for low in 1..field.size {
+      for high in low + 1..=field.size {
+        pair = Pair { low, high }
+        expect needed.has(pair) == not field.can_do_without(pair, length)
+      }
+    }
+  }
+}
