@@ -12,7 +12,8 @@ None.
    never both hold one.
 4. Withdrawing an application preserves every settled comparison between the others.
 5. Nobody is asked for a comparison that the shortlist doesn't need, and each that it needs is open.
-   After a late conflict, it needs each match that the bracket comes to, even if others imply its result.
+   After a late conflict, it needs each match that the bracket comes to, even if others imply its result,
+   and a withdrawn application's replacement may wait while one of its settled results could still count.
 6. The shortlist follows from the comparisons: no application is passed over for one that the readers
    found weaker, unless the two are in a circle, and none is listed twice or after it has withdrawn.
    A vote counts for the side that its reader named.

@@ -92,6 +92,10 @@ panel too. A smaller panel can settle a match at once, and takes the pair from a
 gone. If both sides would have a majority of it, as at 2–2 on a panel of 3, that match gets the smallest
 panel on which they don't, here 5.
 
+When a withdrawn application is bound to forfeit its next match, whoever its opponent turns out to be, the
+matches that find its replacement open at once. They may wait until that opponent is known if, after a late
+conflict, one of its settled results could still count there.
+
 With `head_start_minutes` 0, no seat is ever kept. A real head start and a reader's hold go by the
 machine's clock, so setting that back may lengthen them.
 
@@ -160,8 +164,7 @@ Proved of the shortlist, for any stored votes and withdrawals:
 
 Proved of the bracket, for any settled comparisons and withdrawals:
 - It asks for no match that's settled or has a withdrawn side, and for none once the shortlist is
-  full. Until then it asks for at least one, unless everyone who's left has a place. It isn't proved to
-  ask for every match that's needed, and after a withdrawal it can put one off (REVIEWS.md).
+  full. Until then it asks for at least one, unless everyone who's left has a place.
 - It only pairs the leaders of two halves of the bracket, or of a part of it. Each has beaten, directly
   or through others, everyone in its half who's still waiting for a place.
 - A withdrawal leaves everyone else's places in their order. If the shortlist was finished and the
@@ -194,6 +197,8 @@ Only tested:
 - The register and `passes_left`, which are compared with that model too, and that no reader is shown
   another's conflicts or passes.
 - The upgrade of old data, on a store that the earlier build wrote (src/old_conflicts.tests).
+- That the bracket asks for a match exactly when the next place can't be given without it, by trying
+  every result of the others. After a late conflict, it may put one off.
 - That a whole round takes no more matches than a knockout needs, and none whose result follows from
   the others. Neither holds once a late conflict has struck out a majority (NOTES.md).
 - That a reader who doesn't hold a pair can't tell which side is ahead in it (src/privacy.tests).

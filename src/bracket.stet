@@ -31,7 +31,13 @@ pub fn Pair.of(one: Int, other: Int) -> Pair? {
 pub fn Pair.has(self, number: Int) -> Bool { @low == number or @high == number }
 
 // The order as far as it's known, and the matches that its next place is waiting for.
-pub data Standing { ranked: List<Int>, needed: List<Pair> }
+pub data Standing {
+  ranked: List<Int>,
+  needed: List<Pair>,
+
+  // All who could follow `ranked`, up to and including the first that's still in the running.
+  contenders: List<Int> = [],
+}
 
 // Any way of scoring the applications. The claims below hold for all of them at once.
 pub spec fn score(scores: [Int], number: Int) -> Int { scores.get(number) else 0 }
@@ -151,7 +157,7 @@ pub fn shortlist(field: Field, length: Size) -> Standing {
   if places.size >= length { return Standing { ranked: places[..length], needed: [] } }
 
   proof stay_due(field, whole, places, 1, field.size + 1)
-  Standing { ranked: places, needed: whole.needed }
+  Standing { ranked: places, needed: whole.needed, contenders: whole.contenders }
 }
 
 // Ranks the applications in `from..to`. A withdrawn one keeps its seat for as long as its matches
@@ -239,29 +245,79 @@ fn merge(
       at_right += 1
     } else {
       prove field.leads(low, ranked, from, middle) and field.leads(high, ranked, middle, to)
-      return Standing { ranked, needed: [Pair { low, high }] }
+      return Standing { ranked, needed: [Pair { low, high }], contenders: [low, high] }
     }
   }
 
-  // A half that has run out either waits for a match of its own, or has nobody left.
+  // If a half has nobody left, the rest of the other goes up unopposed.
+  if at_left == left.ranked.size and left.needed.is_empty() {
+    proof stay_due(field, right, ranked + right.ranked[at_right..], middle, to)
+    return Standing { ..right, ranked: ranked + right.ranked[at_right..] }
+  }
+
+  if at_right == right.ranked.size and right.needed.is_empty() {
+    proof stay_due(field, left, ranked + left.ranked[at_left..], from, middle)
+    return Standing { ..left, ranked: ranked + left.ranked[at_left..] }
+  }
+
+  // A half waits for its own matches if it has run out, or all that it has left are bound to
+  // forfeit.
+  (lows, highs) = (next_up(field, left, at_left), next_up(field, right, at_right))
   var needed = List<Pair>()
-  if at_left == left.ranked.size {
+  if are_bound_to_forfeit(field, left.ranked[at_left..], highs) {
     proof stay_due(field, left, ranked, from, middle)
     needed.extend(left.needed)
   }
 
-  if at_right == right.ranked.size {
+  if are_bound_to_forfeit(field, right.ranked[at_right..], lows) {
     proof stay_due(field, right, ranked, middle, to)
     needed.extend(right.needed)
   }
 
-  if not needed.is_empty() { return Standing { ranked, needed } }
-
-  if at_left == left.ranked.size {
-    proof stay_due(field, right, ranked + right.ranked[at_right..], middle, to)
-    Standing { ranked: ranked + right.ranked[at_right..], needed: right.needed }
-  } else {
-    proof stay_due(field, left, ranked + left.ranked[at_left..], from, middle)
-    Standing { ranked: ranked + left.ranked[at_left..], needed: left.needed }
+  Standing {
+    ranked,
+    needed,
+    contenders: could_go_up(field, lows, highs) + could_go_up(field, highs, lows),
   }
+}
+
+// All whom a half could send up from position `at` on, as far as the first that's in the running.
+fn next_up(field: Field, half: Standing, at: Int) -> List<Int> {
+  require 0 <= at <= half.ranked.size
+  claim result == field.front(half.order(), at)
+
+  for last in at..half.ranked.size {
+    invariant field.front(half.order(), at)
+      == half.ranked[at..last] + field.front(half.order(), last)
+
+    if not field.withdrawn.has(half.ranked[last]) { return half.ranked[at..last + 1] }
+  }
+
+  half.ranked[at..] + half.contenders
+}
+
+// After a late conflict, one may have a settled match with an opponent that has yet to come up.
+fn are_bound_to_forfeit(field: Field, numbers: [Int], opponents: [Int]) -> Bool {
+  claim result == field.all_forfeit(numbers, opponents)
+
+  numbers.all(number => {
+    field.withdrawn.has(number)
+      and not opponents.any(
+        other => field.wins.has((number, other)) or field.wins.has((other, number))
+      )
+  })
+}
+
+// Those of `numbers` that could win a match with one of the opponents, or outlast them all.
+fn could_go_up(field: Field, numbers: [Int], opponents: [Int]) -> List<Int> {
+  claim result == field.survivors(numbers, opponents)
+
+  if opponents.all(other => field.withdrawn.has(other)) { return numbers }
+
+  numbers.filter(number => opponents.any(other => field.could_beat(number, other)))
+}
+
+fn Field.could_beat(self, number: Int, opponent: Int) -> Bool {
+  @wins.has((number, opponent))
+    or not (@wins.has((opponent, number)) or @withdrawn.has(number) or @withdrawn.has(opponent))
 }

@@ -178,3 +178,32 @@ test "a match is asked for exactly when the next place can't be given without it
     }
   }
 }
+
+test "after late conflicts too, no match is asked for that the next place could do without" {
+  var field = new_field(each(3..=10)), rng = random.new(each(0..60))
+  for _ in 0..40 {
+    field.step(edit rng)
+    if rng.below(4) == 0 and rng.choice(field.wins.keys()) is some(win) {
+      field.wins.swap_remove(win)
+    }
+
+    length = shortlist(field, field.size).ranked.size + 1
+    expect not shortlist(field, length).needed.any(pair => field.can_do_without(pair, length))
+  }
+}
+
+// 5 won its half and has withdrawn, and late conflicts have left these other results.
+fn needs_without_five(wins: [(Int, Int)]) -> List<(Int, Int)> {
+  var field = new_field(8)
+  field.wins.extend(wins + [(5, 6), (7, 8), (5, 7)])
+  field.withdraw(5)
+  shortlist(field, 1).needs()
+}
+
+test "a replacement waits only if a settled result of the withdrawn application could count" {
+  expect needs_without_five([(3, 4), each((1, 5), (5, 1), (3, 5))]) == [(1, 2)]
+
+  // Whoever wins of 1 and 2, 5's opponent won't be 4. Nor will it be 3, if both have beaten that.
+  expect needs_without_five([(3, 4), (4, 5)]) == [(1, 2), (6, 7)]
+  expect needs_without_five([(3, 4), (3, 5), (1, 3), (2, 3)]) == [(1, 2), (6, 7)]
+}

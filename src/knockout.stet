@@ -21,9 +21,11 @@ spec fn Field.meeting(self, low: Int, high: Int) -> Meeting {
 }
 
 // Like a Standing, but it lists those who have withdrawn too.
-spec data Order { ranked: List<Int>, needed: List<Pair> }
+spec data Order { ranked: List<Int>, needed: List<Pair>, contenders: List<Int> }
 
-spec fn Standing.order(self) -> Order { Order { ranked: @ranked, needed: @needed } }
+spec fn Standing.order(self) -> Order {
+  Order { ranked: @ranked, needed: @needed, contenders: @contenders }
+}
 
 // What two halves send up, from these positions in their orders on.
 spec fn Field.merged(self, left: Order, right: Order, at_left: Int, at_right: Int) -> Order {
@@ -38,30 +40,64 @@ spec fn Field.merged(self, left: Order, right: Order, at_left: Int, at_right: In
       :undecided => Order {
         ranked: [],
         needed: if 0 < low < high <= @size { [Pair { low, high }] } else { [] },
+        contenders: [low, high],
       }
     }
-    (none, some(_)) if left.needed.is_empty() => Order {
-      ranked: right.ranked[at_right..],
-      needed: right.needed,
-    }
-    (some(_), none) if right.needed.is_empty() => Order {
-      ranked: left.ranked[at_left..],
-      needed: left.needed,
-    }
-    (none, some(_)) => Order { ranked: [], needed: left.needed }
-    (some(_), none) => Order { ranked: [], needed: right.needed }
-    (none, none) => Order { ranked: [], needed: left.needed + right.needed }
+    (none, _) if left.needed.is_empty() => Order { ..right, ranked: right.rest(at_right) }
+    (_, none) if right.needed.is_empty() => Order { ..left, ranked: left.rest(at_left) }
+    else => @waiting(left, right, at_left, at_right)
   }
 }
 
-spec fn led_by(first: [Int], rest: Order) -> Order {
-  Order { ranked: first + rest.ranked, needed: rest.needed }
+spec fn Order.rest(self, at: Int) -> [Int] {
+  if 0 <= at <= @ranked.size { @ranked[at..] } else { [] }
 }
+
+// At least one half has run out, and has matches to play.
+spec fn Field.waiting(self, left: Order, right: Order, at_left: Int, at_right: Int) -> Order {
+  (lows, highs) = (@front(left, at_left), @front(right, at_right))
+  Order {
+    ranked: [],
+    needed: (if @all_forfeit(left.rest(at_left), highs) { left.needed } else { [] })
+      + (if @all_forfeit(right.rest(at_right), lows) { right.needed } else { [] }),
+    contenders: @survivors(lows, highs) + @survivors(highs, lows),
+  }
+}
+
+spec fn Field.front(self, half: Order, at: Int) -> [Int] {
+  decreases half.ranked.size - at
+
+  number = half.ranked.get(at) else return half.contenders
+  if @withdrawn.has(number) { [number] + @front(half, at + 1) } else { [number] }
+}
+
+spec fn Field.all_forfeit(self, numbers: [Int], opponents: [Int]) -> Bool {
+  every number in numbers {
+    @withdrawn.has(number)
+      and every other in opponents { @meeting(number, other) is :low_forfeits | :high_forfeits }
+  }
+}
+
+spec fn Field.all_withdrew(self, numbers: [Int]) -> Bool {
+  every number in numbers { @withdrawn.has(number) }
+}
+
+spec fn Field.survivors(self, numbers: [Int], opponents: [Int]) -> [Int] {
+  if @all_withdrew(opponents) { return numbers }
+
+  numbers.filter(
+    number => opponents.any(other => @meeting(number, other) is :low_wins | :undecided)
+  )
+}
+
+spec fn led_by(first: [Int], rest: Order) -> Order { Order { ..rest, ranked: first + rest.ranked } }
 
 spec fn Field.order(self, from: Int, to: Int) -> Order {
   decreases to - from
 
-  if to - from < 2 { return Order { ranked: range_list(from, to), needed: [] } }
+  if to - from < 2 {
+    return Order { ranked: range_list(from, to), needed: [], contenders: [] }
+  }
 
   middle = from + (to - from) / 2
   @merged(@order(from, middle), @order(middle, to), 0, 0)

@@ -57,6 +57,8 @@ fn Model.beat(self, winner: Int, loser: Int) -> Bool {
   2 * @tally(winner, loser) > @panel_of(winner, loser)
 }
 
+fn Model.is_settled(self, one: Int, other: Int) -> Bool { @beat(one, other) or @beat(other, one) }
+
 type Outcome = nobody | won(Int) | forfeited(Int) | waiting(List<(Int, Int)>)
 
 // One whole knockout among those in `from..to` who aren't gone.
@@ -69,6 +71,8 @@ fn Model.knockout(self, from: Int, to: Int, gone: [Int]) -> Outcome {
   match (@knockout(from, middle, gone), @knockout(middle, to, gone)) {
     (:forfeited(number), _) | (_, :forfeited(number)) => :forfeited(number)
     (:waiting(some_pairs), :waiting(more)) => :waiting(some_pairs + more)
+    (:won(a), :waiting(_)) if @is_bound_to_forfeit(a, middle, to, gone) => :forfeited(a)
+    (:waiting(_), :won(b)) if @is_bound_to_forfeit(b, from, middle, gone) => :forfeited(b)
     (:waiting(pairs), _) | (_, :waiting(pairs)) => :waiting(pairs)
     (:nobody, other) | (other, :nobody) => other
     (:won(a), :won(b)) if @beat(a, b) => :won(a)
@@ -77,6 +81,31 @@ fn Model.knockout(self, from: Int, to: Int, gone: [Int]) -> Outcome {
       some(number) => :forfeited(number)
       none => :waiting([(a, b)])
     }
+  }
+}
+
+// It has withdrawn, and has no result against any opponent that it could get from `from..to`.
+fn Model.is_bound_to_forfeit(self, number: Int, from: Int, to: Int, gone: [Int]) -> Bool {
+  if not @withdrawn.has(number) { return false }
+
+  var has_met = false
+  for other in from..to {
+    if not gone.has(other) and @is_settled(number, other) { has_met = true }
+  }
+
+  if not has_met { return true }
+
+  match @knockout(from, to, gone) {
+    :nobody => false
+    :forfeited(other) => @is_bound_to_forfeit(number, from, to, gone + [other])
+    :won(other) => not @is_settled(number, other)
+      and (not @withdrawn.has(other) or @is_bound_to_forfeit(number, from, to, gone + [other]))
+    :waiting(pairs) => [pairs[0], (pairs[0].1, pairs[0].0)].all(((winner, loser)) => {
+      var later = copy self
+      later.votes.retain(vote => vote.winner != loser or vote.loser != winner)
+      while not later.beat(winner, loser) { later.votes.push(Vote { reader: 0, winner, loser }) }
+      later.is_bound_to_forfeit(number, from, to, gone)
+    })
   }
 }
 
@@ -289,7 +318,7 @@ fn Model.set_panel(edit self, contest: Contest, size: Int) {
   contest.set_panel(size)
   @panel = size
   for (a, b) in @panels.keys() {
-    if @beat(a, b) or @beat(b, a) or @withdrawn.has(a) or @withdrawn.has(b) { continue }
+    if @is_settled(a, b) or @withdrawn.has(a) or @withdrawn.has(b) { continue }
 
     @panels[(a, b)] = size
     while @beat(a, b) and @beat(b, a) { @panels[(a, b)] += 2 }
@@ -360,7 +389,7 @@ data Match is json.Json { status: Text, panel_size: Int, pair: List<Entrant>, ho
 data Matches is json.Json { matches: List<Match> }
 
 fn Model.status_of(self, pair: (Int, Int)) -> Text {
-  if @beat(pair.0, pair.1) or @beat(pair.1, pair.0) { return "settled" }
+  if @is_settled(pair.0, pair.1) { return "settled" }
   if not @needed_since.has(pair) { return "not_needed" }
 
   could_vote = @count_readers(reader => @may_judge(reader, pair))

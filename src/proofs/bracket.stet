@@ -133,6 +133,23 @@ proof fn order_grows(before: Field, after: Field, from: Int, to: Int) {
   }
 }
 
+proof fn same_front(one: Field, other: Field, half: Order, at: Int) {
+  require one.has_facts_of(other)
+  decreases half.ranked.size - at
+  claim one.front(half, at) == other.front(half, at)
+
+  if 0 <= at < half.ranked.size { same_front(one, other, half, at + 1) }
+}
+
+proof fn same_survivors(one: Field, other: Field, numbers: [Int], opponents: [Int]) {
+  require one.has_facts_of(other)
+  claim one.survivors(numbers, opponents) == other.survivors(numbers, opponents)
+
+  if numbers.size > 0 {
+    same_survivors(one, other, numbers[..numbers.size - 1], opponents)
+  }
+}
+
 proof fn same_merged(
   one: Field,
   other: Field,
@@ -148,6 +165,11 @@ proof fn same_merged(
   if 0 <= at_left < left.ranked.size and 0 <= at_right < right.ranked.size {
     same_merged(one, other, left, right, at_left + 1, at_right)
     same_merged(one, other, left, right, at_left, at_right + 1)
+  } else {
+    same_front(one, other, left, at_left)
+    same_front(one, other, right, at_right)
+    same_survivors(one, other, one.front(left, at_left), one.front(right, at_right))
+    same_survivors(one, other, one.front(right, at_right), one.front(left, at_left))
   }
 }
 
