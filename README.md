@@ -94,7 +94,8 @@ panel on which they don't, here 5.
 
 When a withdrawn application is bound to forfeit its next match, whoever its opponent turns out to be, the
 matches that find its replacement open at once. They may wait until that opponent is known if, after a late
-conflict, one of its settled results could still count there.
+conflict, one of its settled results could still count there. If an earlier build left such matches
+closed, they open when the server starts.
 
 With `head_start_minutes` 0, no seat is ever kept. A real head start and a reader's hold go by the
 machine's clock, so setting that back may lengthen them.
@@ -196,7 +197,8 @@ Only tested:
   says exactly which pair each reader is handed (src/model.tests).
 - The register and `passes_left`, which are compared with that model too, and that no reader is shown
   another's conflicts or passes.
-- The upgrade of old data, on a store that the earlier build wrote (src/old_conflicts.tests).
+- The upgrade of old data, on stores that earlier builds wrote (src/old_conflicts.tests and
+  src/old_rounds.tests).
 - That the bracket asks for a match exactly when the next place can't be given without it, by trying
   every result of the others. After a late conflict, it may put one off.
 - That a whole round takes no more matches than a knockout needs, and none whose result follows from

@@ -12,6 +12,7 @@ import ./applications
 import ./conflicts
 import ./judging
 import ./old_conflicts
+import ./old_rounds
 import ./passes
 import ./privacy
 import ./progress
@@ -49,6 +50,7 @@ pub fn main() {
   http_config.validate(host)
   with saved_state.Store = database.open() {
     old_conflicts.complete()
+    old_rounds.catch_up()
     cores.each(config.core_count(port), _ => {
       http.serve(
         host,

@@ -54,3 +54,23 @@ test "stored twins keep their names and votes, and judge on with old tokens or n
     expect twins.matches() == ["1 v 2: settled, panel 3, 0-2", "2 v 3: settled, panel 3, 2-0"]
   })
 }
+
+test "a stored round that was waiting after a withdrawal offers its match from the first start" {
+  with_old_rounds(() => {
+    waiting = old_round(2)
+    expect waiting.matches().filter(one => not one.contains("settled"))
+      == ["1 v 2: short_of_readers, panel 1, 0-0", "6 v 7: open, panel 1, 0-0"]
+
+    id = waiting.register()[0].reader
+    ann = Volunteer {
+      id,
+      client: with_token("Ann", admin().post("{waiting.path}/readers/{id}/token", "")),
+    }
+
+    expect ann.next() == (6, 7)
+
+    scenarios.kill()
+    scenarios.start([])
+    expect ann.vote(6, 7).status() == 204 and ann.next_status() == "wait"
+  })
+}
