@@ -166,6 +166,8 @@ Proved of the shortlist, for any stored votes and withdrawals:
 Proved of the bracket, for any settled comparisons and withdrawals:
 - It asks for no match that's settled or has a withdrawn side, and for none once the shortlist is
   full. Until then it asks for at least one, unless everyone who's left has a place.
+- Each match that it asks for is needed: however the other matches go, it gives no further place until
+  that one is settled, unless an application withdraws or a result is struck out.
 - It only pairs the leaders of two halves of the bracket, or of a part of it. Each has beaten, directly
   or through others, everyone in its half who's still waiting for a place.
 - A withdrawal leaves everyone else's places in their order. If the shortlist was finished and the
@@ -199,7 +201,7 @@ Only tested:
   another's conflicts or passes.
 - The upgrade of old data, on stores that earlier builds wrote (src/old_conflicts.tests and
   src/old_rounds.tests).
-- That the bracket asks for a match exactly when the next place can't be given without it, by trying
+- That the bracket asks at once for every match that the next place can't be given without, by trying
   every result of the others. After a late conflict, it may put one off.
 - That a whole round takes no more matches than a knockout needs, and none whose result follows from
   the others. Neither holds once a late conflict has struck out a majority (NOTES.md).

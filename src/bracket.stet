@@ -4,7 +4,7 @@
 // Each half of a bracket sends up its applications one at a time, best first, and the two halves'
 // best meet in a match. Once a winner has gone up, the next one from its half takes its seat. So a
 // later place replays only the matches on the last winner's path.
-part knockout, proofs/bracket
+part knockout, proofs/bracket, proofs/needed
 
 pub data Field {
   size: Size,                // The applications are numbered from 1 to this.

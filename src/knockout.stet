@@ -192,3 +192,13 @@ pub proof fn new_results_keep_places(before: Field, after: Field) {
   order_grows(before, after, 1, before.size + 1)
   same_running(before, after, before.order(1, before.size + 1).ranked)
 }
+
+// However the other matches go, no further place is given until one that was asked for is played.
+pub proof fn no_match_is_needless(before: Field, after: Field, pair: Pair, length: Size) {
+  require before.needs(length).has(pair) and adds_results(before, after)
+  require not after.wins.has((pair.low, pair.high)) and not after.wins.has((pair.high, pair.low))
+  claim after.places(length) == before.places(length) and after.needs(length).has(pair)
+
+  order_stalls(before, after, pair, 1, before.size + 1)
+  same_running(before, after, before.order(1, before.size + 1).ranked)
+}
