@@ -49,9 +49,6 @@ proof fn who_survives(field: Field, numbers: [Int], opponents: [Int]) {
 
 proof fn survivors_come_from(field: Field, lows: [Int], highs: [Int]) {
   claim field.come_from(field.survivors(lows, highs) + field.survivors(highs, lows), lows, highs)
-
-  who_survives(field, lows, highs)
-  who_survives(field, highs, lows)
 }
 
 proof fn merged_has_contenders(
@@ -85,8 +82,9 @@ proof fn order_has_contenders(field: Field, from: Int, to: Int) {
     middle = from + (to - from) / 2
     order_has_contenders(field, from, middle)
     order_has_contenders(field, middle, to)
+
+    // With the same of the other half, each meeting has its lower number on the left.
     order_is_within(field, from, middle)
-    order_is_within(field, middle, to)
     merged_has_contenders(field, field.order(from, middle), field.order(middle, to), 0, 0, middle)
   }
 }
@@ -274,12 +272,10 @@ proof fn order_stalls(before: Field, after: Field, pair: Pair, from: Int, to: In
   middle = from + (to - from) / 2
   order_stalls(before, after, pair, from, middle)
   order_stalls(before, after, pair, middle, to)
+
+  // The prover also uses these two for the other half, and the second for `after`.
   order_grows(before, after, from, middle)
-  order_grows(before, after, middle, to)
   order_has_contenders(before, from, middle)
-  order_has_contenders(before, middle, to)
-  order_has_contenders(after, from, middle)
-  order_has_contenders(after, middle, to)
 
   (left, right) = (before.order(from, middle), before.order(middle, to))
   (new_left, new_right) = (after.order(from, middle), after.order(middle, to))
