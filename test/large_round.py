@@ -115,6 +115,32 @@ def resize():
     assert open_seats() == {(PANEL, 0), (PANEL, 1)}
 
 
+def disclose():
+    """In the finished round, a reader declares a conflict with every application."""
+    for number in best_first:
+        call("POST", "/conflicts", {"application": number, "reason": longest["title"]}, readers[2]["token"], 202)
+    assert register()[-APPLICATIONS:] == [(readers[2]["id"], [number], longest["title"]) for number in best_first]
+
+
+def withdraw_a_half():
+    """In a new round, LENGTH leaders of one half withdraw in turn, while nobody can judge the other."""
+    lopsided = "/rounds/" + call("POST", "/rounds", {**new, "panel_size": 1}, status=201)["id"]
+    ann, half = call("POST", f"{lopsided}/readers", {"name": longest["title"]}, status=201), APPLICATIONS // 2
+    for number in range(1, APPLICATIONS + 1):
+        call("POST", f"{lopsided}/applications", {"title": "A"}, status=201)
+        if number <= half:
+            call("PUT", f"{lopsided}/applications/{number}/conflicts/{ann['id']}", status=204)
+    call("POST", f"{lopsided}/start")
+    played = []
+    for leader in range(half + 1, APPLICATIONS)[:LENGTH]:
+        while (handed := call("POST", "/next", token=ann["token"]))["status"] == "compare":
+            winner, loser = (one["number"] for one in handed["pair"])
+            call("POST", "/votes", {"winner": winner, "loser": loser}, ann["token"], 204)
+            played.append((winner, loser))
+        assert (leader, leader + 1) in played
+        call("POST", f"{lopsided}/applications/{leader}/withdraw", status=204)
+
+
 def numbers(shortlist):
     return [place["number"] for place in shortlist["places"]]
 
@@ -157,6 +183,7 @@ try:
     assert all((one["votes_for"], one["votes_against"]) == (PANEL // 2 + 1, 0) for one in comparisons)
     for size in [99, 1, PANEL]:
         assert call("PATCH", path, {"panel_size": size})["status"] == "finished"
+    disclose()
     restart()
     assert call("GET", f"{path}/shortlist") == shortlist
 
@@ -166,6 +193,7 @@ try:
     winner = max(entrant, key=lambda one: len(one["voters"]))
     call("PUT", f"{path}/applications/{winner['number']}/conflicts/{winner['voters'][0]}", status=204)
     assert numbers(play()) == best_first[1 : LENGTH + 1]
+    withdraw_a_half()
 
     server.terminate()
     assert server.wait(10) == 0, "the server didn't stop cleanly"
