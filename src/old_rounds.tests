@@ -74,3 +74,13 @@ test "a stored round that was waiting after a withdrawal offers its match from t
     expect ann.vote(6, 7).status() == 204 and ann.next_status() == "wait"
   })
 }
+
+test "a round that lacks no match doesn't keep the server from starting on a full disk" {
+  with_old_rounds(() => {
+    matches = old_round(2).matches()
+    scenarios.kill()
+    scenarios.set_disk_fault(:full)
+    scenarios.start([])
+    expect old_round(2).matches() == matches
+  })
+}
