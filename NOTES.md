@@ -22,7 +22,7 @@ None.
    pair, nothing that they're sent depends on how the others voted on it.
 9. While a reader's pass stands, they never hold or vote on that pair.
 10. Passing, forgetting passes, making a disclosure and taking back a conflict change no vote.
-11. No reader is shown another's conflicts or passes.
+11. No reader is shown another's conflicts, disclosures or passes.
 12. Changing the panel size changes no vote.
 13. Changing the panel size never reopens a settled match, or changes its result.
 14. Changing only the panel size never changes or removes a place that's already decided.

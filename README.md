@@ -123,7 +123,8 @@ Proved for every route:
   settled, in the change that reopens it, or once a side has withdrawn.
 - Withdrawing an application changes no vote in any match, so every settled comparison stays.
 - After every change, the open matches are exactly those that the bracket asks for, given the stored
-  votes. None has a withdrawn side, and nobody holds a pair that isn't open.
+  votes. None has a withdrawn side, and nobody holds a pair that isn't open. That a round from an earlier
+  build is brought to this state at the start is only tested.
 
 Proved of counting a vote:
 - It's accepted exactly when the reader holds that pair. It counts for the application that the
@@ -140,7 +141,7 @@ Proved of conflicts and passes:
   It frees their seat and nobody else's, and changes no vote and nothing that they know.
 - Forgetting a reader's passes removes all of theirs, and changes nothing else.
 - Each application in a reader's list is in their round and hasn't withdrawn, and is marked exactly when
-  they have a conflict with it. That none is missing, and their order, are only tested.
+  they have a conflict or a disclosure on it. That none is missing, and their order, are only tested.
 
 Proved of changing a round's panel size:
 - It changes no vote. A settled match stays closed, with the same winner and panel, and a match is only
@@ -204,7 +205,8 @@ Only tested:
 - That the bracket asks at once for every match that the next place can't be given without, by trying
   every result of the others. After a late conflict, it may put one off.
 - That a whole round takes no more matches than a knockout needs, and none whose result follows from
-  the others. Neither holds once a late conflict has struck out a majority (NOTES.md).
+  the others. Neither holds once a late conflict has struck out a majority, and the second may not where an
+  earlier build let a smaller panel settle a withdrawn application's match (NOTES.md).
 - That a reader who doesn't hold a pair can't tell which side is ahead in it (src/privacy.tests).
 - Who may call which route, that other valid requests are accepted, and what the other replies say.
 - That an acknowledged vote, pass or change of panel survives crashes, disk faults and calls that overlap.
