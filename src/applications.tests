@@ -1,6 +1,8 @@
 import json
 import server/scenarios { kill, start }
-import ./scenes { admin, by_number, new_contest, new_reader, new_round, with_server }
+import ./scenes {
+  admin, by_number, new_contest, new_reader, new_round, new_small_contest, with_server,
+}
 
 with scenarios
 
@@ -85,7 +87,7 @@ test "a round from which everyone withdraws ends with no places" {
 
 test "a withdrawn application's replacement is sought before its opponent is known" {
   with_server(() => {
-    contest = new_contest(applications: 8, readers: 1, length: 1, panel: 1, head_start: 0)
+    contest = new_small_contest(applications: 8, readers: 1, panel: 1)
     ann = contest.readers[0]
     contest.add_conflict(1, ann)
     contest.start()

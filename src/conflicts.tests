@@ -1,6 +1,7 @@
 import server/scenarios
 import ./scenes {
-  Contest, Recusal, admin, by_number, new_contest, new_reader, new_round, refusal, with_server,
+  Contest, Recusal, admin, by_number, new_contest, new_reader, new_round, new_small_contest,
+  refusal, with_server,
 }
 
 with scenarios
@@ -96,7 +97,7 @@ test "striking out a vote for the loser leaves the match settled" {
 
 test "a match that's struck out is played again even if others imply its result, and may make a circle" {
   with_server(() => {
-    contest = new_contest(applications: 3, readers: 2, length: 2, panel: 1, head_start: 0)
+    contest = new_small_contest(applications: 3, readers: 2, length: 2, panel: 1)
     [ann, bo] = contest.readers else panic("two readers")
     contest.start()
     ann.judge(2, 3)
@@ -113,7 +114,7 @@ test "a match that's struck out is played again even if others imply its result,
 
 test "a reader declares a conflict before the start, and the administrator takes it back" {
   with_server(() => {
-    contest = new_contest(applications: 4, readers: 3, length: 1, head_start: 0)
+    contest = new_small_contest(applications: 4, readers: 3)
     [ann, bo, _] = contest.readers else panic("three readers")
     expect ann.declare(2, "My employer").status() == 204 and ann.declare(9).status() == 404
     expect ann.titles().map(one => (one.number, one.conflict))
@@ -143,7 +144,7 @@ test "a reader declares a conflict before the start, and the administrator takes
 
 test "a declared conflict strikes out votes, and leaves the reader an unrelated pair" {
   with_server(() => {
-    contest = new_contest(applications: 4, readers: 3, length: 1, head_start: 0)
+    contest = new_small_contest(applications: 4, readers: 3)
     [ann, bo, cy] = contest.readers else panic("three readers")
     contest.start()
     for reader in [ann, bo] { reader.judge(1, 2) }
@@ -161,7 +162,7 @@ test "a declared conflict strikes out votes, and leaves the reader an unrelated 
 
 test "only the administrator strikes out votes once the round is finished" {
   with_server(() => {
-    contest = new_contest(applications: 2, readers: 3, length: 1, head_start: 0)
+    contest = new_small_contest(applications: 2, readers: 3)
     [ann, bo, cy] = contest.readers else panic("three readers")
     contest.start()
     for reader in [ann, bo] { reader.judge(1, 2) }
@@ -213,7 +214,7 @@ test "a reader with conflicts on both sides of their vote never gets that pair a
 
 // Ann's votes put 2 first and finished the round, and then she declared a conflict with 3.
 fn disclosed_contest(readers: Size) -> Contest {
-  contest = new_contest(applications: 3, readers: readers, length: 1, panel: 1, head_start: 0)
+  contest = new_small_contest(applications: 3, readers: readers, panel: 1)
   contest.start()
   for loser in [3, 1] { contest.readers[0].judge(2, loser) }
   expect contest.readers[0].declare(3, "My sister").status() == 202

@@ -1,5 +1,5 @@
 import server/scenarios { move_clock }
-import ./scenes { Contest, admin, new_contest, new_reader, with_server }
+import ./scenes { Contest, admin, new_contest, new_small_contest, with_server }
 
 with scenarios
 
@@ -71,23 +71,18 @@ test "no seat is kept for a reader who can't take it" {
 
 test "a round can do without the head start" {
   with_server(() => {
-    body = `{"title":"Quick","shortlist_length":1,"panel_size":1,"head_start_minutes":0}`
-    path = "/rounds/{admin().post("/rounds", body).text_at("id")}"
-    for _ in 0..3 {
-      expect admin().post("{path}/applications", `{"title":"A"}`).status() == 201
-    }
-
-    Contest { path, readers: [] }.start()
-
-    new_reader(path, "Ann").judge(2, 3)
-    expect new_reader(path, "Bo").next() == (1, 2)
+    contest = new_small_contest(applications: 3, readers: 2, panel: 1)
+    [ann, bo] = contest.readers else panic("two readers")
+    contest.start()
+    ann.judge(2, 3)
+    expect bo.next() == (1, 2)
   })
 }
 
 test "a round with no head start keeps no seat when the clock is set back" {
   (step, restarts) = each((10m, false), (24h, true))
   with_server(() => {
-    contest = new_contest(applications: 3, readers: 2, length: 1, panel: 1, head_start: 0)
+    contest = new_small_contest(applications: 3, readers: 2, panel: 1)
     [ann, bo] = contest.readers else panic("two readers")
     contest.start()
     ann.judge(2, 3)

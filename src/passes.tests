@@ -1,11 +1,11 @@
 import server/scenarios { kill, start }
-import ./scenes { Recusal, admin, new_contest, refusal, with_server }
+import ./scenes { Recusal, admin, new_contest, new_small_contest, refusal, with_server }
 
 with scenarios
 
 test "a pass frees the reader and the seat, and outlasts a restart" {
   with_server(() => {
-    contest = new_contest(applications: 4, readers: 3, length: 1, head_start: 0)
+    contest = new_small_contest(applications: 4, readers: 3)
     [ann, bo, cy] = contest.readers else panic("three readers")
     contest.start()
     expect ann.next() == (1, 2) and bo.next() == (1, 2)
@@ -35,7 +35,7 @@ test "a pass frees the reader and the seat, and outlasts a restart" {
 
 test "a reader with no passes left keeps the pair, and lowering the allowance undoes no pass" {
   with_server(() => {
-    contest = new_contest(applications: 4, readers: 3, length: 1, head_start: 0)
+    contest = new_small_contest(applications: 4, readers: 3)
     ann = contest.readers[0]
     contest.allow_passes(1)
     contest.start()
@@ -66,7 +66,7 @@ test "no seat is kept for a reader who has passed" {
 
 test "a pass stands when its pair closes and reopens, and covers neither side against another" {
   with_server(() => {
-    contest = new_contest(applications: 3, readers: 2, length: 1, panel: 1, head_start: 0)
+    contest = new_small_contest(applications: 3, readers: 2, panel: 1)
     [ann, bo] = contest.readers else panic("two readers")
     contest.start()
     expect ann.next() == (2, 3) and ann.pass(2, 3).status() == 204
@@ -106,7 +106,7 @@ test "a pass names the pair that's held, and a refused one costs nothing" {
 
 test "a match that a pass left short of readers goes on once the pass is forgotten" {
   with_server(() => {
-    contest = new_contest(applications: 2, readers: 3, length: 1, head_start: 0)
+    contest = new_small_contest(applications: 2, readers: 3)
     [ann, bo, cy] = contest.readers else panic("three readers")
     contest.start()
     expect ann.next() == (1, 2) and ann.pass(1, 2).status() == 204

@@ -98,6 +98,16 @@ pub fn new_contest(
   Contest { path, readers: List.filled_by(readers, i => new_reader(path, "Reader {i}")) }
 }
 
+// It has no head start, so any reader who asks can have a free seat.
+pub fn new_small_contest(
+  applications: Size = 2,
+  readers: Size = 3,
+  length: Int = 1,
+  panel: Int = 3,
+) -> Contest {
+  new_contest(applications, readers, length, panel, head_start: 0)
+}
+
 // One of the rounds that were in the store at the start.
 pub fn old_round(index: Int) -> Contest {
   Contest { path: "/rounds/{admin().get("/rounds").text_at("rounds.{index}.id")}", readers: [] }
