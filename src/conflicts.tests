@@ -150,10 +150,9 @@ test "a declared conflict strikes out votes, and leaves the reader an unrelated 
     for reader in [ann, bo] { reader.judge(1, 2) }
     expect ann.next() == (3, 4) and ann.declare(2).status() == 204
 
-    matches = admin().get("{contest.path}/matches")
-    expect matches.json_at("matches.1.holders") == "[\"{ann.id}\"]"
-    expect matches.text_at("matches.0.status") == "open"
-    expect matches.json_at("matches.0.pair.0.voters") == "[\"{bo.id}\"]"
+    [struck, unrelated] = contest.matches() else panic("two matches")
+    expect struck.status == "open" and struck.pair.0.voters == [bo.id]
+    expect unrelated.holders == [ann.id]
     expect cy.next() == (1, 2)
     expect refusal(contest.take_back(2, ann.id)) == (409, "votes_struck")
     expect contest.register().map(one => one.struck_votes) == [true]
@@ -226,7 +225,8 @@ test "a conflict that's declared in a finished round changes no vote, and holds 
     contest = disclosed_contest(readers: 2)
     [ann, bo] = contest.readers else panic("two readers")
     expect contest.status() == "finished" and contest.places() == [2]
-    expect contest.matches() == ["1 v 2: settled, panel 1, 0-1", "2 v 3: settled, panel 1, 1-0"]
+    expect contest.matches_in_brief()
+      == ["1 v 2: settled, panel 1, 0-1", "2 v 3: settled, panel 1, 1-0"]
     (register, comparisons) = (contest.register(), contest.shortlist().json_at("comparisons"))
     expect register == [
       Recusal {
@@ -272,7 +272,7 @@ test "the administrator makes a disclosure an ordinary conflict, which strikes o
     expect admin().get("{contest.path}/recusals").text_at("recusals.0.at") == declared_at
     expect admin().get("{contest.path}/applications/3").json_at("conflicts") == "[\"{ann.id}\"]"
     expect contest.status() == "judging" and contest.places() == []
-    expect contest.matches()[1] == "2 v 3: open, panel 1, 0-0"
+    expect contest.matches_in_brief()[1] == "2 v 3: open, panel 1, 0-0"
     expect refusal(contest.take_back(3, ann.id)) == (409, "votes_struck")
     expect ann.declare(3).status() == 204
   })
@@ -283,7 +283,7 @@ test "a disclosure can leave a match short of readers, until the administrator r
     contest = disclosed_contest(readers: 1)
     ann = contest.readers[0]
     contest.set_length(2)
-    expect contest.matches()[1] == "1 v 3: short_of_readers, panel 1, 0-0"
+    expect contest.matches_in_brief()[1] == "1 v 3: short_of_readers, panel 1, 0-0"
 
     expect contest.take_back(3, ann.id).status() == 204
     expect contest.register() == [] and contest.places() == [2] and ann.next() == (1, 3)

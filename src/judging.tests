@@ -84,7 +84,7 @@ test "a vote that's repeated under its idempotency key is acknowledged again, an
       expect retrying.post("/votes", `{"winner":1,"loser":2}`).status() == 204
     }
 
-    expect admin().get("{contest.path}/matches").int_at("matches.0.pair.0.voters.size") == 1
+    expect contest.matches()[0].pair.0.voters == [ann.id]
   })
 }
 

@@ -123,12 +123,9 @@ test "a vote that races with a smaller panel counts only if it comes first" {
     expect bo.next() == (1, 2)
 
     (vote, _) = simulate(only: [], () => tasks.all(() => bo.vote(1, 2), () => contest.set_panel(1)))
-    shown = admin().get("{contest.path}/matches")
-    expect (
-      vote.status(),
-      shown.int_at("matches.0.panel_size"),
-      shown.int_at("matches.0.pair.0.voters.size"),
-    ) == if contest.places() == [2, 1] { (409, 1, 0) } else { (204, 3, 1) }
+    shown = contest.matches()[0]
+    expect (vote.status(), shown.panel_size, shown.pair.0.voters.size)
+      == if contest.places() == [2, 1] { (409, 1, 0) } else { (204, 3, 1) }
   })
 }
 
@@ -141,7 +138,7 @@ test "whatever fails, a round and its matches change their panel together" {
 
     size = admin().get(contest.path).int_at("panel_size")
     if reply.end is :status(200) { expect size == 1 }
-    expect admin().get("{contest.path}/matches").int_at("matches.0.panel_size") == size
+    expect contest.matches()[0].panel_size == size
     expect contest.places().size == if size == 1 { 2 } else { 0 }
   })
 }
@@ -169,10 +166,10 @@ test "whatever fails, an acknowledged vote is kept and a retry doesn't count twi
     for reader in contest.readers { expect reader.next() == (2, 3) }
     replies = simulate(() => tasks.map_index(2, i => contest.readers[i].vote(2, 3)))
 
-    matches = admin().get("{contest.path}/matches")
-    voters = matches.json_at("matches.{matches.int_at("matches.size") - 1}.pair.0.voters")
+    matches = contest.matches()
+    voters = matches[matches.size - 1].pair.0.voters
     for i, reader in contest.readers {
-      is_saved = voters.contains(reader.id)
+      is_saved = voters.has(reader.id)
       if replies[i].end is :status(204) { expect is_saved }
       expect reader.vote(2, 3).status() == if is_saved { 409 } else { 204 }
     }

@@ -4,7 +4,8 @@ import json
 import random
 import server/scenarios { move_clock }
 import ./scenes {
-  Contest, Recusal, Titled, admin, new_contest, new_reader, refusal, with_server, with_token,
+  Contest, Entrant, Match, Recusal, Titled, admin, new_contest, new_reader, refusal, with_server,
+  with_token,
 }
 
 with scenarios
@@ -384,10 +385,6 @@ fn Model.compare_shortlist(self, contest: Contest) {
   expect shortlist.comparisons.sorted_by(one => (one.winner, one.loser)) == settled
 }
 
-data Entrant is json.Json { number: Int, voters: Set<Text> }
-data Match is json.Json { status: Text, panel_size: Int, pair: List<Entrant>, holders: Set<Text> }
-data Matches is json.Json { matches: List<Match> }
-
 fn Model.status_of(self, pair: (Int, Int)) -> Text {
   if @is_settled(pair.0, pair.1) { return "settled" }
   if not @needed_since.has(pair) { return "not_needed" }
@@ -398,7 +395,7 @@ fn Model.status_of(self, pair: (Int, Int)) -> Text {
 
 fn Model.entrant(self, contest: Contest, number: Int, opponent: Int) -> Entrant {
   backing = @votes.filter(vote => vote.winner == number and vote.loser == opponent)
-  Entrant { number, voters: Set.of(backing.map(vote => contest.readers[vote.reader].id)) }
+  Entrant { number, voters: backing.map(vote => contest.readers[vote.reader].id) }
 }
 
 fn Model.compare_matches(self, contest: Contest) {
@@ -407,12 +404,22 @@ fn Model.compare_matches(self, contest: Contest) {
     Match {
       status: @status_of(pair),
       panel_size: @panels[pair],
-      pair: [@entrant(contest, pair.0, pair.1), @entrant(contest, pair.1, pair.0)],
-      holders: Set.of(holds.map(hold => contest.readers[hold.reader].id)),
+      pair: (@entrant(contest, pair.0, pair.1), @entrant(contest, pair.1, pair.0)),
+      holders: holds.map(hold => contest.readers[hold.reader].id),
     }
   })
 
-  expect json.decode<Matches>(admin().get("{contest.path}/matches").body).matches == matches
+  expect contest.matches().map(one => with_readers_sorted(one))
+    == matches.map(one => with_readers_sorted(one))
+}
+
+// The model doesn't say in what order a match lists its readers.
+fn with_readers_sorted(shown: Match) -> Match {
+  var sorted = shown
+  sorted.pair.0.voters.sort()
+  sorted.pair.1.voters.sort()
+  sorted.holders.sort()
+  sorted
 }
 
 fn Model.compare_register(self, contest: Contest) {

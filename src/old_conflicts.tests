@@ -74,8 +74,7 @@ test "an old match shows its panel size, and can take another" {
   with_old_data(() => {
     (spring, fall) = (old_round(0), old_round(1))
     spring.set_panel(5)
-    expect admin().get("{spring.path}/matches").int_at("matches.0.panel_size") == 5
-    expect admin().get("{fall.path}/matches").int_at("matches.0.panel_size") == 3
+    expect spring.matches()[0].panel_size == 5 and fall.matches()[0].panel_size == 3
   })
 }
 

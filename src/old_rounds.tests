@@ -29,7 +29,7 @@ test "a withdrawn application's match that a smaller panel settled stays settled
   with_old_rounds(() => {
     circle = old_round(0)
     circle.set_panel(3)
-    expect circle.matches()[0] == "1 v 2: settled, panel 1, 1-0" and circle.places() == [1]
+    expect circle.matches_in_brief()[0] == "1 v 2: settled, panel 1, 1-0" and circle.places() == [1]
   })
 }
 
@@ -51,14 +51,15 @@ test "stored twins keep their names and votes, and judge on with old tokens or n
 
     expect refusal(admin().post("{twins.path}/readers", `{"name":"Ann   Lee"}`))
       == (409, "name_taken")
-    expect twins.matches() == ["1 v 2: settled, panel 3, 0-2", "2 v 3: settled, panel 3, 2-0"]
+    expect twins.matches_in_brief()
+      == ["1 v 2: settled, panel 3, 0-2", "2 v 3: settled, panel 3, 2-0"]
   })
 }
 
 test "a stored round that was waiting after a withdrawal offers its match from the first start" {
   with_old_rounds(() => {
     waiting = old_round(2)
-    expect waiting.matches().filter(one => not one.contains("settled"))
+    expect waiting.matches_in_brief().filter(one => not one.contains("settled"))
       == ["1 v 2: short_of_readers, panel 1, 0-0", "6 v 7: open, panel 1, 0-0"]
 
     id = waiting.register()[0].reader

@@ -27,13 +27,13 @@ test "a smaller panel cures a match that's short of readers, and keeps its vote"
     [ann, bo] = contest.readers else panic("two readers")
     contest.start()
     ann.judge(1, 2)
-    expect contest.matches() == ["1 v 2: short_of_readers, panel 5, 1-0"]
+    expect contest.matches_in_brief() == ["1 v 2: short_of_readers, panel 5, 1-0"]
 
     contest.set_panel(3)
     kill()
     scenarios.start([])
-    expect contest.matches() == ["1 v 2: open, panel 3, 1-0"]
-    expect admin().get("{contest.path}/matches").text_at("matches.0.pair.0.voters.0") == ann.id
+    expect contest.matches_in_brief() == ["1 v 2: open, panel 3, 1-0"]
+    expect contest.matches()[0].pair.0.voters == [ann.id]
     bo.judge(1, 2)
     expect_won(contest, 1, 2, 0)
   })
@@ -49,9 +49,10 @@ test "a larger panel goes for open and later matches, and not for a settled one"
 
     contest.set_panel(3)
     expect ann.vote(3, 4).status() == 204
-    expect contest.matches() == ["1 v 2: settled, panel 1, 1-0", "3 v 4: open, panel 3, 1-0"]
+    expect contest.matches_in_brief()
+      == ["1 v 2: settled, panel 1, 1-0", "3 v 4: open, panel 3, 1-0"]
     bo.judge(3, 4)
-    expect contest.matches()[1] == "1 v 3: open, panel 3, 0-0"
+    expect contest.matches_in_brief()[1] == "1 v 3: open, panel 3, 0-0"
   })
 }
 
@@ -63,7 +64,7 @@ fn reopened_contest() -> Contest {
   contest.set_panel(3)
   expect contest.status() == "finished"
   contest.add_conflict(1, contest.readers[0])
-  expect contest.matches() == ["1 v 2: open, panel 1, 0-0"]
+  expect contest.matches_in_brief() == ["1 v 2: open, panel 1, 0-0"]
   contest
 }
 
@@ -81,7 +82,7 @@ test "a reopened match takes the panel that's sent, even if the round has it alr
     contest = reopened_contest()
     [_, bo, cy] = contest.readers else panic("three readers")
     contest.set_panel(3)
-    expect contest.matches() == ["1 v 2: open, panel 3, 0-0"]
+    expect contest.matches_in_brief() == ["1 v 2: open, panel 3, 0-0"]
     bo.judge(2, 1)
     expect contest.status() == "judging"
     cy.judge(2, 1)
@@ -94,13 +95,13 @@ test "a match that isn't needed takes the new panel" {
     contest = new_small_contest(applications: 3, length: 2, panel: 1)
     contest.start()
     for loser in [3, 1] { contest.readers[0].judge(2, loser) }
-    expect contest.matches()[1] == "1 v 3: open, panel 1, 0-0"
+    expect contest.matches_in_brief()[1] == "1 v 3: open, panel 1, 0-0"
     contest.set_length(1)
-    expect contest.matches()[1] == "1 v 3: not_needed, panel 1, 0-0"
+    expect contest.matches_in_brief()[1] == "1 v 3: not_needed, panel 1, 0-0"
 
     contest.set_panel(3)
     contest.set_length(2)
-    expect contest.matches()[1] == "1 v 3: open, panel 3, 0-0" and contest.places() == [2]
+    expect contest.matches_in_brief()[1] == "1 v 3: open, panel 3, 0-0" and contest.places() == [2]
   })
 }
 
@@ -128,7 +129,7 @@ test "only the administrator changes the panel, to an odd number from 1 to 99" {
     expect contest.readers[0].client.patch(contest.path, `{"panel_size":5}`).status() == 403
     expect admin().patch("/rounds/nothing", `{"panel_size":5}`).status() == 404
     expect settings_in(admin().get(contest.path)) == (3, 1, 3)
-    expect contest.matches() == ["1 v 2: open, panel 3, 0-0"]
+    expect contest.matches_in_brief() == ["1 v 2: open, panel 3, 0-0"]
 
     reply =
       admin().patch(contest.path, `{"panel_size":5,"shortlist_length":2,"passes_per_reader":0}`)
@@ -148,7 +149,8 @@ test "a smaller panel settles a match at once, takes back its pair and opens the
     contest.set_panel(1)
     kill()
     scenarios.start([])
-    expect contest.matches() == ["1 v 3: open, panel 1, 0-0", "2 v 3: settled, panel 1, 0-2"]
+    expect contest.matches_in_brief()
+      == ["1 v 3: open, panel 1, 0-0", "2 v 3: settled, panel 1, 0-2"]
     expect refusal(cy.vote(2, 3)) == (409, "not_your_pair")
   })
 }
@@ -161,7 +163,7 @@ test "a tie that's too large for the new panel is settled by one more vote" {
     for reader in contest.readers[2..4] { reader.judge(2, 1) }
 
     contest.set_panel(3)
-    expect contest.matches() == ["1 v 2: open, panel 5, 2-2"]
+    expect contest.matches_in_brief() == ["1 v 2: open, panel 5, 2-2"]
     contest.readers[4].judge(2, 1)
     expect_won(contest, 2, 3, 2)
   })
@@ -198,7 +200,7 @@ test "a match with a withdrawn side keeps its panel, so first place stays as it 
     shortlist = contest.shortlist().body
     contest.set_panel(each(1, 5))
     expect contest.shortlist().body == shortlist
-    expect contest.matches()[0] == "1 v 2: not_needed, panel 3, 1-0"
+    expect contest.matches_in_brief()[0] == "1 v 2: not_needed, panel 3, 1-0"
   })
 }
 

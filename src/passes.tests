@@ -42,7 +42,7 @@ test "a reader with no passes left keeps the pair, and lowering the allowance un
     expect ann.next() == (1, 2) and ann.pass(1, 2).status() == 204 and ann.next() == (3, 4)
     expect refusal(ann.pass(3, 4)) == (409, "no_passes_left")
     expect refusal(ann.pass(1, 2)) == (409, "not_your_pair")
-    expect admin().get("{contest.path}/matches").text_at("matches.1.holders.0") == ann.id
+    expect contest.matches()[1].holders == [ann.id]
 
     contest.allow_passes(2)
     expect ann.pass(3, 4).status() == 204
@@ -75,7 +75,7 @@ test "a pass stands when its pair closes and reopens, and covers neither side ag
 
     contest.add_conflict(3, bo)
     expect ann.next_status() == "wait"
-    expect admin().get("{contest.path}/matches?status=short_of_readers").int_at("matches.size") == 1
+    expect contest.matches_with("short_of_readers").size == 1
   })
 }
 
@@ -112,12 +112,11 @@ test "a match that a pass left short of readers goes on once the pass is forgott
     expect ann.next() == (1, 2) and ann.pass(1, 2).status() == 204
     bo.judge(1, 2)
     cy.judge(2, 1)
-    matches = "{contest.path}/matches"
-    expect admin().get(matches).text_at("matches.0.status") == "short_of_readers"
+    expect contest.matches()[0].status == "short_of_readers"
     expect ann.next_status() == "wait"
 
     expect contest.forget_passes(ann.id).status() == 204
-    expect admin().get(matches).text_at("matches.0.status") == "open" and ann.passes_left() == 3
+    expect contest.matches()[0].status == "open" and ann.passes_left() == 3
     ann.judge(2, 1)
     expect contest.shortlist().text_at("status") == "finished" and contest.places() == [2]
     expect contest.shortlist().json_at("comparisons")

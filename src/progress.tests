@@ -1,5 +1,5 @@
 import server/scenarios
-import ./scenes { admin, new_contest, new_reader, with_server }
+import ./scenes { new_contest, new_reader, with_server }
 
 with scenarios
 
@@ -12,24 +12,21 @@ test "the administrator sees who voted, and which match has run out of readers" 
     ann.judge(3, 4)
     expect bo.next() == (3, 4)
 
-    matches = admin().get("{contest.path}/matches")
-    expect matches.text_at("matches.0.status") == "settled"
-    expect matches.json_at("matches.0.pair.0.voters") == "[\"{ann.id}\",\"{bo.id}\"]"
-    expect matches.text_at("matches.1.status") == "open"
-    expect matches.text_at("matches.1.holders.0") == bo.id
+    [first, second] = contest.matches() else panic("two matches")
+    expect first.status == "settled" and first.pair.0.voters == [ann.id, bo.id]
+    expect second.status == "open" and second.holders == [bo.id]
 
     expect bo.vote(4, 3).status() == 204
-    stalled = "{contest.path}/matches?status=short_of_readers"
-    expect admin().get(stalled).int_at("matches.size") == 1
-    expect admin().get(stalled).text_at("matches.0.pair.1.voters.0") == bo.id
+    stalled = contest.matches_with("short_of_readers")
+    expect stalled.size == 1 and stalled[0].pair.1.voters == [bo.id]
 
     cy = new_reader(contest.path, "Cy")
-    expect admin().get(stalled).int_at("matches.size") == 0
+    expect contest.matches_with("short_of_readers").size == 0
     contest.add_conflict(4, cy)
-    expect admin().get(stalled).int_at("matches.size") == 1
+    expect contest.matches_with("short_of_readers").size == 1
 
     contest.withdraw(4)
-    expect admin().get("{contest.path}/matches?status=not_needed").int_at("matches.size") == 1
+    expect contest.matches_with("not_needed").size == 1
   })
 }
 
@@ -40,13 +37,14 @@ test "a long list of matches goes on at its cursor, and a filter looks past the 
     contest.add_conflict(512, contest.readers[0])
     contest.start()
 
-    first = admin().get("{contest.path}/matches")
-    second = admin().get("{contest.path}/matches?from={first.text_at("next").percent_encode()}")
-    expect first.int_at("matches.size") == 200 and first.int_at("matches.199.pair.1.number") == 400
-    expect second.int_at("matches.size") == 56 and second.int_at("matches.0.pair.0.number") == 401
-    expect not second.contains(`"next"`)
+    first = contest.match_page()
+    cursor = first.next else panic("there's a second page")
+    second = contest.match_page("?from={cursor.percent_encode()}")
+    expect first.matches.size == 200 and first.matches[199].pair.1.number == 400
+    expect second.matches.size == 56 and second.matches[0].pair.0.number == 401
+    expect second.next is none
 
-    stalled = admin().get("{contest.path}/matches?status=short_of_readers")
-    expect stalled.int_at("matches.size") == 1 and stalled.int_at("matches.0.pair.1.number") == 512
+    stalled = contest.matches_with("short_of_readers")
+    expect stalled.size == 1 and stalled[0].pair.1.number == 512
   })
 }

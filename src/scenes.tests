@@ -165,14 +165,35 @@ pub fn Contest.withdraw(self, number: Int) {
 
 pub fn Contest.status(self) -> Text { admin().get(@path).text_at("status") }
 
-// Each match's pair, status, panel and votes.
-pub fn Contest.matches(self) -> List<Text> {
-  reply = admin().get("{@path}/matches")
-  List.filled_by(reply.int_at("matches.size"), i => {
-    [low, high] =
-      [0, 1].map(side => reply.int_at("matches.{i}.pair.{side}.number")) else panic("two")
-    votes = [0, 1].map(side => reply.int_at("matches.{i}.pair.{side}.voters.size"))
-    "{low} v {high}: {reply.text_at("matches.{i}.status")}, panel {reply.int_at("matches.{i}.panel_size")}, {votes[0]}-{votes[1]}"
+pub data Entrant is json.Json { number: Int, voters: List<Text> }
+
+pub data Match is json.Json {
+  status: Text,
+  panel_size: Int,
+  pair: (Entrant, Entrant),
+  holders: List<Text>,
+}
+
+pub data MatchPage { matches: List<Match>, next: Text? }
+MatchPage is json.Json { null_is_none = false }
+
+pub fn Contest.match_page(self, query: Str = "") -> MatchPage {
+  json.decode<MatchPage>(admin().get("{@path}/matches{query}").body)
+}
+
+// These three read the first page.
+pub fn Contest.matches(self) -> List<Match> { @match_page().matches }
+
+pub fn Contest.matches_with(self, status: Str) -> List<Match> {
+  @match_page("?status={status}").matches
+}
+
+// Each is like "1 v 2: open, panel 3, 1-0".
+pub fn Contest.matches_in_brief(self) -> List<Text> {
+  @matches().map(one => {
+    (low, high) = one.pair
+    votes = "{low.voters.size}-{high.voters.size}"
+    "{low.number} v {high.number}: {one.status}, panel {one.panel_size}, {votes}"
   })
 }
 
