@@ -1,5 +1,5 @@
 import server/scenarios { move_clock }
-import ./scenes { Contest, admin, new_contest, new_small_contest, with_server }
+import ./scenes { Contest, new_contest, new_small_contest, with_server }
 
 with scenarios
 
@@ -58,11 +58,7 @@ test "no seat is kept for a reader who can't take it" {
   with_server(() => {
     contest = after_first_match(voters: 2, panel: 3)
     [ann, _, cy, di] = contest.readers else panic("four readers")
-    if each(true, false) {
-      contest.add_conflict(1, ann)
-    } else {
-      expect admin().delete("{contest.path}/readers/{ann.id}/token").status() == 204
-    }
+    if each(true, false) { contest.add_conflict(1, ann) } else { contest.revoke_token(ann.id) }
 
     // The other seat is still kept for Bo.
     expect cy.next() == (1, 2) and di.next_status() == "wait"

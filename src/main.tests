@@ -4,7 +4,7 @@ import tasks
 import server/access_test { Customer }
 import server/request_search
 import server/scenarios
-import ./scenes { admin, by_number, new_contest, new_reader, new_round, with_server }
+import ./scenes { admin, by_number, new_contest, new_reader, new_round, token_path, with_server }
 
 with scenarios
 
@@ -52,7 +52,7 @@ test "a vote that races with its token's revocation counts only if it's acknowle
     expect ann.next() == (1, 2)
 
     (reply, _) = simulate(only: [], () => {
-      tasks.all(() => ann.vote(1, 2), () => admin().delete("{contest.path}/readers/{ann.id}/token"))
+      tasks.all(() => ann.vote(1, 2), () => contest.revoke_token(ann.id))
     })
 
     expect reply.status() == if contest.places() == [1, 2] { 204 } else { 401 }
@@ -66,10 +66,7 @@ test "a reader whose request for a pair races with their token's revocation hold
     contest.start()
 
     (reply, _) = simulate(only: [], () => {
-      tasks.all(
-        () => ann.client.post("/next", ""),
-        () => admin().delete("{contest.path}/readers/{ann.id}/token"),
-      )
+      tasks.all(() => ann.client.post("/next", ""), () => contest.revoke_token(ann.id))
     })
 
     expect reply.status() == 401 or reply.text_at("status") == "compare"
@@ -211,9 +208,7 @@ fn set_up_customer(name: Str) -> Customer {
     people: [reader.client],
     staff: [admin()],
     staff_only: ["/rounds/*"],
-    leavers: [
-      (spare.client, admin().new_request("DELETE", "{round}/readers/{spare.id}/token", "")),
-    ],
+    leavers: [(spare.client, admin().new_request("DELETE", token_path(round, spare.id), ""))],
   }
 }
 

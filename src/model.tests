@@ -5,7 +5,6 @@ import random
 import server/scenarios { move_clock }
 import ./scenes {
   Contest, Entrant, Match, Recusal, Titled, admin, new_contest, new_reader, refusal, with_server,
-  with_token,
 }
 
 with scenarios
@@ -332,14 +331,13 @@ fn Model.set_panel(edit self, contest: Contest, size: Int) {
 }
 
 fn Model.revoke(edit self, contest: Contest, reader: Int) {
-  expect admin().delete("{contest.path}/readers/{contest.readers[reader].id}/token").status() == 204
+  contest.revoke_token(contest.readers[reader].id)
   @revoked.push(reader)
   @holds.retain(hold => hold.reader != reader)
 }
 
 fn Model.replace_token(edit self, edit contest: Contest, reader: Int) {
-  reply = admin().post("{contest.path}/readers/{contest.readers[reader].id}/token", "")
-  contest.readers[reader].client = with_token("Reader {reader}", reply)
+  contest.readers[reader] = contest.replace_token(contest.readers[reader].id)
   @revoked.retain(other => other != reader)
 }
 

@@ -5,7 +5,7 @@
 // - Twins: of three applications, on a panel of 3, "Ann Lee" and "Ann  Lee" both voted 2 over 3.
 // - Waiting: of eight applications, on a panel of 1, Ann has a conflict with 1. She voted 3 over 4,
 //   5 over 6, 7 over 8 and 5 over 7. Then 5 withdrew, and she was told to wait.
-import server/scenarios { as_user }
+import server/scenarios
 import ./scenes { Contest, Volunteer, admin, old_round, refusal, with_files, with_token }
 
 with scenarios
@@ -38,15 +38,15 @@ test "stored twins keep their names and votes, and judge on with old tokens or n
   with_old_rounds(() => {
     twins = old_round(1)
     for i, name in ["Ann Lee", "Ann  Lee"] {
-      var client = as_user("twin {i}").with_header("authorization", "Bearer {twins_tokens[i]}")
-      id = client.get("/me").text_at("id")
+      client = with_token("twin {i}", twins_tokens[i])
+      var twin = Volunteer { id: client.get("/me").text_at("id"), client }
       if is_renewed {
-        expect admin().delete("{twins.path}/readers/{id}/token").status() == 204
-        client = with_token("twin {i}", admin().post("{twins.path}/readers/{id}/token", ""))
+        twins.revoke_token(twin.id)
+        twin = twins.replace_token(twin.id)
       }
 
-      expect client.get("/me").text_at("name") == name
-      Volunteer { id, client }.judge(2, 1)
+      expect twin.client.get("/me").text_at("name") == name
+      twin.judge(2, 1)
     }
 
     expect refusal(admin().post("{twins.path}/readers", `{"name":"Ann   Lee"}`))
@@ -62,12 +62,7 @@ test "a stored round that was waiting after a withdrawal offers its match from t
     expect waiting.matches_in_brief().filter(one => not one.contains("settled"))
       == ["1 v 2: short_of_readers, panel 1, 0-0", "6 v 7: open, panel 1, 0-0"]
 
-    id = waiting.register()[0].reader
-    ann = Volunteer {
-      id,
-      client: with_token("Ann", admin().post("{waiting.path}/readers/{id}/token", "")),
-    }
-
+    ann = waiting.replace_token(waiting.register()[0].reader)
     expect ann.next() == (6, 7)
 
     scenarios.kill()

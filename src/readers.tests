@@ -1,7 +1,7 @@
 import random
 import unicode
 import server/scenarios { count_writes_containing }
-import ./scenes { admin, new_contest, new_reader, new_round, refusal, with_server, with_token }
+import ./scenes { admin, new_contest, new_reader, new_round, refusal, token_path, with_server }
 
 with scenarios
 
@@ -113,17 +113,17 @@ test "however names are pasted, each person is entered once, and nobody is taken
 
 test "a token stops working once it's replaced or revoked" {
   with_server(() => {
-    round = new_round()
-    ann = new_reader(round, "Ann")
-    expect admin().delete("{new_round()}/readers/{ann.id}/token").status() == 404
+    contest = new_contest(applications: 0, readers: 1)
+    ann = contest.readers[0]
+    expect admin().delete(token_path(new_round(), ann.id)).status() == 404
 
-    renewed = with_token("Ann", admin().post("{round}/readers/{ann.id}/token", ""))
+    renewed = contest.replace_token(ann.id).client
     expect ann.client.get("/me").status() == 401
     expect renewed.get("/me").text_at("id") == ann.id
 
-    expect admin().delete("{round}/readers/{ann.id}/token").status() == 204
+    contest.revoke_token(ann.id)
     expect renewed.get("/me").status() == 401
-    expect admin().get("{round}/readers").json_at("readers.0.active") == "false"
+    expect admin().get("{contest.path}/readers").json_at("readers.0.active") == "false"
   })
 }
 
@@ -143,7 +143,7 @@ test "revoking a token frees the reader's pair, and keeps their votes" {
     ann.judge(1, 2)
     expect ann.next() == (3, 4)
 
-    expect admin().delete("{contest.path}/readers/{ann.id}/token").status() == 204
+    contest.revoke_token(ann.id)
     expect bo.next() == (3, 4) and contest.shortlist().int_at("comparisons.size") == 1
   })
 }

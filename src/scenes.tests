@@ -11,9 +11,11 @@ pub fn with_files(files: [(Str, [u8])], scene: fn()) {
   scenarios.run(main.main, settings: ["ADMIN_TOKEN={admin_token}"], files: files, scene)
 }
 
-pub fn admin() -> TestClient {
-  as_user("admin").with_header("authorization", "Bearer {admin_token}")
+pub fn with_token(name: Str, token: Str) -> TestClient {
+  as_user(name).with_header("authorization", "Bearer {token}")
 }
+
+pub fn admin() -> TestClient { with_token("admin", admin_token) }
 
 // Returns the new round's path. Without a `head_start`, in minutes, it gets the server's default.
 pub fn new_round(length: Int = 2, panel: Int = 3, head_start: Int? = none) -> Text {
@@ -23,17 +25,19 @@ pub fn new_round(length: Int = 2, panel: Int = 3, head_start: Int? = none) -> Te
   "/rounds/{admin().post("/rounds", body.finish()).text_at("id")}"
 }
 
-// A client that signs in with the token in this reply.
-pub fn with_token(name: Str, reply: Reply) -> TestClient {
-  as_user(name).with_header("authorization", "Bearer {reply.text_at("token")}")
-}
-
 pub data Volunteer { id: Text, client: TestClient }
 
-pub fn new_reader(round: Str, name: Str) -> Volunteer {
-  created = admin().post("{round}/readers", json.object().put("name", name).finish())
-  Volunteer { id: created.text_at("id"), client: with_token(name, created) }
+// The reader whom this reply gives a token.
+fn signed_in(reply: Reply) -> Volunteer {
+  client = with_token(reply.text_at("name"), reply.text_at("token"))
+  Volunteer { id: reply.text_at("id"), client }
 }
+
+pub fn new_reader(round: Str, name: Str) -> Volunteer {
+  signed_in(admin().post("{round}/readers", json.object().put("name", name).finish()))
+}
+
+pub fn token_path(round: Str, reader_id: Str) -> Text { "{round}/readers/{reader_id}/token" }
 
 // A refusal's status and code.
 pub fn refusal(reply: Reply) -> (Int, Text) { (reply.status(), reply.text_at("error")) }
@@ -114,6 +118,15 @@ pub fn old_round(index: Int) -> Contest {
 }
 
 pub fn Contest.start(self) { expect admin().post("{@path}/start", "").status() == 200 }
+
+pub fn Contest.revoke_token(self, reader_id: Str) {
+  expect admin().delete(token_path(@path, reader_id)).status() == 204
+}
+
+// Returns the same reader, signed in with their new token.
+pub fn Contest.replace_token(self, reader_id: Str) -> Volunteer {
+  signed_in(admin().post(token_path(@path, reader_id), ""))
+}
 
 pub fn Contest.add_conflict(self, number: Int, reader: Volunteer) {
   expect admin().put("{@path}/applications/{number}/conflicts/{reader.id}", "").status() == 204
