@@ -1,4 +1,4 @@
-// test/old_data is a store that was written by the last release that had no register. It has two
+// test/stores/before_the_register was written by the last release that had no register. It has two
 // rounds, each with four applications and the readers Ann, Bo and Cy.
 // - Spring: Cy's conflict with 3 was entered, Ann voted 1 over 2, and her conflict with 1 was
 //   entered.
@@ -7,28 +7,19 @@
 import server/scenarios { kill, start }
 import ./ballot { Ballot }
 import ./bracket { Pair }
-import ./scenes { Contest, admin, new_reader, old_round, refusal, with_files }
+import ./scenes { Contest, admin, new_reader, old_round, refusal, with_store }
 import ./state { Conflict }
 
 with scenarios
 
-const state_0: [u8] = embed "../test/old_data/state.0"
-const state_1: [u8] = embed "../test/old_data/state.1"
-const state_end: [u8] = embed "../test/old_data/state.end"
-
-fn with_old_data(scene: fn()) {
-  with_files(
-    [("data/state.0", state_0), ("data/state.1", state_1), ("data/state.end", state_end)],
-    scene,
-  )
-}
+const before_the_register = embed "../test/stores/before_the_register/"
 
 fn in_brief(contest: Contest) -> List<Text> {
   contest.register().map(one => "{one.name} {one.applications} {one.by} {one.struck_votes}")
 }
 
 test "old conflicts are in the register in their order, before any new one" {
-  with_old_data(() => {
+  with_store(before_the_register, () => {
     spring = old_round(0)
     spring.add_conflict(2, new_reader(spring.path, "Di"))
     for _ in 0..2 {
@@ -48,14 +39,14 @@ test "old conflicts are in the register in their order, before any new one" {
 }
 
 test "an old conflict struck out no vote that was already gone, or that was never cast" {
-  with_old_data(() => {
+  with_store(before_the_register, () => {
     expect in_brief(old_round(1))
       == ["Ann [2] administrator true", "Ann [1] administrator false", "Bo [1] administrator false"]
   })
 }
 
 test "an old conflict can be taken back unless it struck out a vote" {
-  with_old_data(() => {
+  with_store(before_the_register, () => {
     spring = old_round(0)
     [cys, anns] = spring.register() else panic("two conflicts")
     expect spring.take_back(3, cys.reader).status() == 204
@@ -65,13 +56,13 @@ test "an old conflict can be taken back unless it struck out a vote" {
 }
 
 test "an old round allows three passes" {
-  with_old_data(() => {
+  with_store(before_the_register, () => {
     expect admin().get(old_round(0).path).int_at("passes_per_reader") == 3
   })
 }
 
 test "an old match shows its panel size, and can take another" {
-  with_old_data(() => {
+  with_store(before_the_register, () => {
     (spring, fall) = (old_round(0), old_round(1))
     spring.set_panel(5)
     expect spring.matches()[0].panel_size == 5 and fall.matches()[0].panel_size == 3

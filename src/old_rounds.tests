@@ -1,4 +1,4 @@
-// test/old_rounds is a store that was written by the last release that had no disclosures. It has
+// test/stores/before_disclosures was written by the last release that had no disclosures. It has
 // three rounds, each with one place and no head start.
 // - Circle: of three applications, 2 beat 3 and withdrew while 1 led it, and 3 beat 1. A smaller
 //   panel then settled 1 over 2.
@@ -6,27 +6,18 @@
 // - Waiting: of eight applications, on a panel of 1, Ann has a conflict with 1. She voted 3 over 4,
 //   5 over 6, 7 over 8 and 5 over 7. Then 5 withdrew, and she was told to wait.
 import server/scenarios
-import ./scenes { Contest, Volunteer, admin, old_round, refusal, with_files, with_token }
+import ./scenes { Contest, Volunteer, admin, old_round, refusal, with_store, with_token }
 
 with scenarios
 
-const state_0: [u8] = embed "../test/old_rounds/state.0"
-const state_1: [u8] = embed "../test/old_rounds/state.1"
-const state_end: [u8] = embed "../test/old_rounds/state.end"
+const before_disclosures = embed "../test/stores/before_disclosures/"
 
 const twins_tokens: List<Text> = [
   "c3420385780040b8fbd44c60624efbff", "56e83daa11b44a4d8a10cc87d29463c0",
 ]
 
-fn with_old_rounds(scene: fn()) {
-  with_files(
-    [("data/state.0", state_0), ("data/state.1", state_1), ("data/state.end", state_end)],
-    scene,
-  )
-}
-
 test "a withdrawn application's match that a smaller panel settled stays settled" {
-  with_old_rounds(() => {
+  with_store(before_disclosures, () => {
     circle = old_round(0)
     circle.set_panel(3)
     expect circle.matches_in_brief()[0] == "1 v 2: settled, panel 1, 1-0" and circle.places() == [1]
@@ -35,7 +26,7 @@ test "a withdrawn application's match that a smaller panel settled stays settled
 
 test "stored twins keep their names and votes, and judge on with old tokens or new" {
   is_renewed = each(false, true)
-  with_old_rounds(() => {
+  with_store(before_disclosures, () => {
     twins = old_round(1)
     for i, name in ["Ann Lee", "Ann  Lee"] {
       client = with_token("twin {i}", twins_tokens[i])
@@ -57,7 +48,7 @@ test "stored twins keep their names and votes, and judge on with old tokens or n
 }
 
 test "a stored round that was waiting after a withdrawal offers its match from the first start" {
-  with_old_rounds(() => {
+  with_store(before_disclosures, () => {
     waiting = old_round(2)
     expect waiting.matches_in_brief().filter(one => not one.contains("settled"))
       == ["1 v 2: short_of_readers, panel 1, 0-0", "6 v 7: open, panel 1, 0-0"]
@@ -72,7 +63,7 @@ test "a stored round that was waiting after a withdrawal offers its match from t
 }
 
 test "a round that lacks no match doesn't keep the server from starting on a full disk" {
-  with_old_rounds(() => {
+  with_store(before_disclosures, () => {
     matches = old_round(2).matches()
     scenarios.kill()
     scenarios.set_disk_fault(:full)

@@ -5,9 +5,13 @@ import ./main
 
 const admin_token = "an-admin-token-for-the-tests"
 
-pub fn with_server(scene: fn()) { with_files([], scene) }
+pub fn with_server(scene: fn()) { with_store([], scene) }
 
-pub fn with_files(files: [(Str, [u8])], scene: fn()) {
+// The server starts with these files in its data's folder.
+pub fn with_store(store: [(Str, [u8])], scene: fn()) {
+  paths = store.map(((name, _)) => "data/{name}")
+  var files = List<(Str, [u8])>()
+  for i, path in paths { files.push((path, store[i].1)) }
   scenarios.run(main.main, settings: ["ADMIN_TOKEN={admin_token}"], files: files, scene)
 }
 
