@@ -289,3 +289,42 @@ test "a disclosure can leave a match short of readers, until the administrator r
     expect contest.register() == [] and contest.places() == [2] and ann.next() == (1, 3)
   })
 }
+
+test "a disclosure by a reader with no vote becomes a conflict that can be taken back" {
+  with_server(() => {
+    contest = new_small_contest(readers: 2, panel: 1)
+    [ann, bo] = contest.readers else panic("two readers")
+    contest.start()
+    ann.judge(1, 2)
+    expect bo.declare(1).status() == 202
+
+    contest.add_conflict(1, bo)
+    expect contest.register().map(one => (one.kind, one.struck_votes)) == [("conflict", false)]
+    expect contest.status() == "finished" and contest.places() == [1]
+    expect contest.take_back(1, bo.id).status() == 204 and contest.register() == []
+  })
+}
+
+test "a vote from before a disclosure still counts when its match is needed again" {
+  with_server(() => {
+    contest = new_small_contest(applications: 3, readers: 2, length: 2)
+    [ann, bo] = contest.readers else panic("two readers")
+    contest.start()
+    for loser in [3, 1] {
+      for reader in [ann, bo] { reader.judge(2, loser) }
+    }
+
+    ann.judge(3, 1)
+    contest.set_length(1)
+    expect ann.declare(3).status() == 202
+
+    contest.set_length(2)
+    expect contest.matches_in_brief()[1] == "1 v 3: open, panel 3, 0-1"
+    expect contest.matches()[1].pair.1.voters == [ann.id]
+
+    bo.judge(3, 1)
+    expect contest.status() == "finished" and contest.places() == [2, 3]
+    expect contest.shortlist().json_at("comparisons.1")
+      == `{"winner":3,"loser":1,"votes_for":2,"votes_against":0}`
+  })
+}

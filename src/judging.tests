@@ -1,5 +1,5 @@
 import server/scenarios { count_writes_containing, move_clock }
-import ./scenes { admin, new_contest, new_reader, with_server }
+import ./scenes { admin, new_contest, new_reader, new_small_contest, with_server }
 
 with scenarios
 
@@ -61,14 +61,30 @@ test "a reader is told when their two days end" {
   with_server(() => {
     contest = new_contest(applications: 2, readers: 1)
     contest.start()
-    ann = contest.readers[0].client
+    ann = contest.readers[0]
 
     // The scene begins at 09:00 on 1 March.
     move_clock(2h)
-    held_until = ann.post("/next", "").text_at("held_until")
+    held_until = ann.held_until()
     expect held_until.starts_with("2027-03-03T11:00:")
     move_clock(2h)
-    expect ann.post("/next", "").text_at("held_until") == held_until
+    expect ann.held_until() == held_until
+  })
+}
+
+test "a hold that has lapsed isn't renewed, but is good for a vote until another reader takes it" {
+  with_server(() => {
+    contest = new_small_contest(readers: 2)
+    [ann, bo] = contest.readers else panic("two readers")
+    contest.start()
+    ann.judge(1, 2)
+    held_until = bo.held_until()
+
+    move_clock(24h * 30)
+    expect contest.matches()[0].status == "open" and contest.matches()[0].holders == [bo.id]
+    expect bo.next() == (1, 2) and bo.held_until() == held_until
+    expect bo.vote(1, 2).status() == 204
+    expect contest.status() == "finished" and contest.places() == [1]
   })
 }
 

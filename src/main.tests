@@ -178,6 +178,13 @@ test "whatever fails, an acknowledged vote is kept and a retry doesn't count twi
   })
 }
 
+test "the health check needs no token" {
+  with_server(() => {
+    reply = scenarios.anonymous().get("/healthz")
+    expect reply.status() == 200 and reply.body == "ok"
+  })
+}
+
 // The access test can't try this route, since its rounds have started.
 test "a reader can't enter an application" {
   with_server(() => {

@@ -169,6 +169,26 @@ test "a tie that's too large for the new panel is settled by one more vote" {
   })
 }
 
+test "a match that was tied keeps its larger panel until the size is sent again" {
+  with_server(() => {
+    contest = new_small_contest(readers: 2, panel: 3)
+    [ann, bo] = contest.readers else panic("two readers")
+    contest.start()
+    ann.judge(1, 2)
+    bo.judge(2, 1)
+    contest.set_panel(1)
+    expect contest.matches_in_brief() == ["1 v 2: short_of_readers, panel 3, 1-1"]
+
+    contest.add_conflict(2, bo)
+    expect contest.matches_in_brief() == ["1 v 2: short_of_readers, panel 3, 1-0"]
+    expect contest.matches()[0].pair.0.voters == [ann.id]
+
+    contest.set_panel(1)
+    expect contest.matches_in_brief() == ["1 v 2: settled, panel 1, 1-0"]
+    expect_won(contest, 1, 1, 0)
+  })
+}
+
 test "a reader who loses their seat to a smaller panel uses no pass, and may get it back" {
   with_server(() => {
     contest = new_small_contest(panel: 5)

@@ -1,5 +1,5 @@
-import server/scenarios { anonymous }
-import ./scenes { admin, new_round, with_server }
+import server/scenarios { anonymous, move_clock }
+import ./scenes { admin, new_round, new_small_contest, refusal, with_server }
 
 with scenarios
 
@@ -73,5 +73,33 @@ test "a PATCH leaves alone the settings that it doesn't name, and all of them if
       expect (shown.int_at("shortlist_length"), shown.int_at("passes_per_reader"))
         == (length, allowance)
     }
+  })
+}
+
+test "starting a round that has no applications finishes it for good" {
+  with_server(() => {
+    contest = new_small_contest(applications: 0, readers: 2, panel: 1)
+    started = admin().post("{contest.path}/start", "")
+    expect started.status() == 200 and started.text_at("status") == "finished"
+    expect contest.places() == []
+
+    late = admin().post("{contest.path}/applications", `{"title":"Late"}`)
+    expect refusal(late) == (409, "started")
+  })
+}
+
+test "starting a round again leaves a reader's hold as it was" {
+  with_server(() => {
+    contest = new_small_contest(readers: 2, panel: 1)
+    [ann, bo] = contest.readers else panic("two readers")
+    contest.start()
+    held_until = ann.held_until()
+    expect ann.next() == (1, 2)
+
+    move_clock(1h)
+    again = admin().post("{contest.path}/start", "")
+    expect again.status() == 200 and again.text_at("status") == "judging"
+    expect ann.next() == (1, 2) and ann.held_until() == held_until
+    expect bo.next_status() == "wait"
   })
 }

@@ -48,6 +48,8 @@ pub fn refusal(reply: Reply) -> (Int, Text) { (reply.status(), reply.text_at("er
 
 pub fn Volunteer.next_status(self) -> Text { @client.post("/next", "").text_at("status") }
 
+pub fn Volunteer.held_until(self) -> Text { @client.post("/next", "").text_at("held_until") }
+
 pub fn Volunteer.next(self) -> (Int, Int)? {
   reply = @client.post("/next", "")
   if reply.text_at("status") != "compare" { return none }
