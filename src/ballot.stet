@@ -60,6 +60,21 @@ pub fn Ballot.has_vote_by(self, reader: Str) -> Bool {
   @for_low.has(reader) or @for_high.has(reader)
 }
 
+pub fn Ballot.has_vote_for(self, side: Side, reader: Str) -> Bool {
+  match side {
+    :low => @for_low.has(reader)
+    :high => @for_high.has(reader)
+  }
+}
+
+pub fn Ballot.has_no_votes(self) -> Bool { @for_low.is_empty() and @for_high.is_empty() }
+
+// `is_allowed` is given each reader who has voted, and the side that they chose.
+pub fn Ballot.all_votes(self, is_allowed: fn(Str, Side) -> Bool) -> Bool {
+  @for_low.all(reader => is_allowed(reader, :low))
+    and @for_high.all(reader => is_allowed(reader, :high))
+}
+
 pub fn Ballot.involves(self, reader: Str) -> Bool { @has_vote_by(reader) or @holders.has(reader) }
 
 pub fn Ballot.is_open(self) -> Bool { @open_since is not none }

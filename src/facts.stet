@@ -135,3 +135,48 @@ pub spec fn State.has_no_withdrawn_entrant(self) -> Bool {
     }
   }
 }
+
+// In any match of any round, nobody who holds the pair has a conflict with either side, and nobody
+// who has a vote has more than a disclosure. A vote is cast only by a holder, so that came later.
+pub spec fn State.has_no_conflicted_judge(self) -> Bool {
+  every key: BallotKey {
+    every reader: Text {
+      @heeds_conflict(key, key.1.low, reader) and @heeds_conflict(key, key.1.high, reader)
+    }
+  }
+}
+
+spec fn State.heeds_conflict(self, key: BallotKey, number: Int, reader: Str) -> Bool {
+  conflict = @conflicts.row((key.0, number, reader)) else return true
+  not @holds(key, reader) and (conflict.kind is :disclosure or not @has_vote(key, reader))
+}
+
+// Nobody who has a vote on a pair, or holds it, has a pass on it.
+pub spec fn State.has_no_passed_judge(self) -> Bool {
+  every key: BallotKey {
+    every reader: Text {
+      if @has_vote(key, reader) or @holds(key, reader) {
+        @passes.row((key.0, reader, key.1)) is none
+      }
+    }
+  }
+}
+
+// The reader has a vote on the pair, or a conflict with a side that struck out votes of theirs.
+spec fn State.is_done_with(self, key: BallotKey, reader: Str) -> Bool {
+  @has_vote(key, reader)
+    or @conflicts.row((key.0, key.1.low, reader))?.struck_votes == true
+    or @conflicts.row((key.0, key.1.high, reader))?.struck_votes == true
+}
+
+// A reader who has voted on a pair is done with it for good, so they never again hold it, which a
+// vote needs.
+spec fn gives_no_second_vote(before: State, after: State) -> Bool {
+  every key: BallotKey {
+    every reader: Text {
+      if before.is_done_with(key, reader) {
+        after.is_done_with(key, reader) and not after.holds(key, reader)
+      }
+    }
+  }
+}

@@ -1,5 +1,5 @@
 // The stored data, and the rules that every change to it has to pass.
-part facts
+part facts, state_rules
 
 import error
 import unicode
@@ -209,196 +209,80 @@ pub State is saved_state.Stored {
     if @readers.get(user.id)?.token_hash != hash { fail error.new(401, code: "token_revoked") }
   }
 
-  // The routes refuse a bad request themselves. These are for the day that one has a bug.
+  // The routes refuse a bad request themselves. These are for the day that one has a bug. Each is
+  // checked at every change, by a function in state_rules.stet.
   fn rules(before: State, after: State, edit tx: Tx) {
-    // A new table won't compile until it's listed here.
-    State { rounds, applications, summaries: _, readers, conflicts, passes, readings: _, ballots } =
-      after
+    // A new table won't compile until it's listed here. Think about which rules it needs.
+    State {
+      rounds: _,
+      applications: _,
+      summaries: _,
+      readers: _,
+      conflicts: _,
+      passes: _,
+      readings: _,
+      ballots: _,
+    } = after
 
-    no_conflicted_judge = ballots.all_changes(before.ballots, ((round, pair), _, new) => {
-      ballot = new else return true
-      ballot.for_low.all(reader => not after.has_ordinary_conflict(round, pair, reader))
-        and ballot.for_high.all(reader => not after.has_ordinary_conflict(round, pair, reader))
-        and ballot.holders.all((reader, _) => not after.has_conflict(round, pair, reader))
-    })
-
+    // These say what the rows are like once a change is made. A proof starts from any rows at all,
+    // even ones that break them, so they're guarded. What's proved, at the end, is that no change
+    // is the first to break them.
     tx.guard_rule(
       "nobody judges an application that they have a conflict with",
-      no_conflicted_judge,
+      ballots_heed_conflicts(before, after),
     )
+    tx.guard_rule(
+      "a new conflict takes the reader's pair, and their votes unless it's a disclosure",
+      new_conflicts_take_effect(before, after),
+    )
+    tx.guard_rule(
+      "nobody holds or votes on a pair that they have passed on",
+      passers_stay_out(before, after),
+    )
+    tx.guard_rule("no open match has a withdrawn application", entrants_are_running(before, after))
 
-    is_struck_out = conflicts.all_changes(before.conflicts, ((round, number, reader), was, new) => {
-      conflict = new else return true
-      was?.kind == conflict.kind or not ballots.all().under(round).any(row => {
-        row.key().1.has(number) and match conflict.kind {
-          :ordinary => row.value().involves(reader)
-          :disclosure => row.value().holders.has(reader)
-        }
-      })
-    })
+    // These say what one change may do, whatever the rows were, so they're proved as they stand.
+    kept_strikes = tx.keeps_rule(
+      "a conflict that struck out a vote is never taken back",
+      strikes_stay(before, after),
+    )
+    proved require kept_strikes
 
-    tx.guard_rule("a new conflict strikes out the reader's votes", is_struck_out)
+    kept_votes = tx.keeps_rule(
+      "only a conflict that says so removes or changes a vote",
+      votes_stand(before, after),
+    )
+    proved require kept_votes
 
-    passers_stay_out = ballots.all_changes(before.ballots, ((round, pair), _, new) => {
-      ballot = new else return true
-      ballot.for_low.all(reader => not passes.has((round, reader, pair)))
-        and ballot.for_high.all(reader => not passes.has((round, reader, pair)))
-        and ballot.holders.all((reader, _) => not passes.has((round, reader, pair)))
-    })
-      and passes.all_changes(before.passes, ((round, reader, pair), _, new) => {
-        new is none or ballots.get((round, pair))?.involves(reader) != true
-      })
-
-    tx.guard_rule("nobody holds or votes on a pair that they have passed on", passers_stay_out)
-
-    // With the first rule and the next, this keeps a reader from voting again on a pair.
-    strikes_stay = conflicts.all_changes(before.conflicts, (_, was, new) => {
-      was?.struck_votes != true or new?.struck_votes == true
-    })
-
-    kept_strikes_stay =
-      tx.keeps_rule("a conflict that struck out a vote is never taken back", strikes_stay)
-    proved require kept_strikes_stay
-
-    votes_stand = ballots.all_changes(before.ballots, ((round, pair), was, new) => {
-      earlier = was else return true
-      later = new else return false
-      earlier.for_low.all(
-        reader => later.for_low.has(reader) or after.has_strike(round, pair, reader)
-      )
-        and earlier.for_high.all(
-          reader => later.for_high.has(reader) or after.has_strike(round, pair, reader)
-        )
-    })
-
-    kept_votes_stand =
-      tx.keeps_rule("only a conflict that says so removes or changes a vote", votes_stand)
-    proved require kept_votes_stand
-
-    own_votes = ballots.all_changes(before.ballots, (_, was, new) => {
-      later = new else return true
-      earlier = was else return later.for_low.is_empty() and later.for_high.is_empty()
-      later.for_low.all(
-        reader => earlier.for_low.has(reader) or is_turn_of(earlier, reader, tx.user_id)
-      )
-        and later.for_high.all(
-          reader => earlier.for_high.has(reader) or is_turn_of(earlier, reader, tx.user_id)
-        )
-    })
-
-    kept_own_votes =
-      tx.keeps_rule("a reader casts only their own vote, on a pair that they hold", own_votes)
+    kept_own_votes = tx.keeps_rule(
+      "a reader casts only their own vote, on a pair that they hold",
+      new_votes_are_callers_own(before, after, tx.user_id),
+    )
     proved require kept_own_votes
 
-    full_panel = ballots.all_changes(before.ballots, ((round, pair), was, new) => {
-      later = new else return false
-      wanted = rounds.get(round)?.panel_size
-      earlier = was else return later.panel_size == wanted
-      later.panel_size == earlier.panel_size
-        or (earlier.winner() is none
-          and not before.has_withdrawn_side(round, pair)
-          and wanted is some(size)
-          and later.panel_size == earlier.panel_for(size))
-    })
-
-    kept_full_panel = tx.keeps_rule(
+    kept_panels = tx.keeps_rule(
       "a match gets its panel from its round, and keeps it while it's settled or a side has withdrawn",
-      full_panel,
+      panels_follow_round(before, after),
     )
-    proved require kept_full_panel
+    proved require kept_panels
 
-    withdrawals_stay = applications.all_old_rows(before.applications, row => not row.is_withdrawn())
-    kept_withdrawals_stay = tx.keeps_rule("a withdrawal is final", withdrawals_stay)
-    proved require kept_withdrawals_stay
+    kept_withdrawals = tx.keeps_rule("a withdrawal is final", withdrawals_stay(before, after))
+    proved require kept_withdrawals
 
-    entrants_are_running = ballots.all_changes(before.ballots, ((round, pair), _, new) => {
-      new?.open_since is none or not after.has_withdrawn_side(round, pair)
-    })
-      and applications.all_changes(before.applications, ((round, number), _, new) => {
-        new?.withdrawal is none
-          or not ballots.all_with_key(it => it.open, round).any(row => row.key().1.has(number))
-      })
-
-    tx.guard_rule("no open match has a withdrawn application", entrants_are_running)
-
-    holders_are_active = ballots.all_changes(before.ballots, ((round, _), _, new) => {
-      ballot = new else return true
-      ballot.holders.all((reader, _) => is_active_in(readers.get(reader), round))
-    })
-      and readers.all_changes(before.readers, (id, _, new) => {
-        ballots.all_with_key(it => it.holder, id).all(row => is_active_in(new, row.key().0))
-      })
-
-    tx.guard_rule("only an active reader of a round holds one of its pairs", holders_are_active)
-
-    // Someone who was entered twice could vote twice.
-    no_new_twin = readers.all_new_values(
-      before.readers,
-      reader => reader.name_key(),
-      key => readers.count_by(it => it.name, key) == 1,
+    // Nothing proves these two.
+    tx.guard_rule(
+      "only an active reader of a round holds one of its pairs",
+      holders_are_active(before, after),
     )
+    tx.guard_rule("nobody is entered twice in a round", adds_no_twin(before, after))
 
-    tx.guard_rule("nobody is entered twice in a round", no_new_twin)
-
+    // Each of these facts is true of a new store, by `new_state_is_valid`, and stays true.
     if not tx.skips_proof {
       proved require if before.has_no_conflicted_judge() { after.has_no_conflicted_judge() }
       proved require if before.has_no_passed_judge() { after.has_no_passed_judge() }
       proved require if before.has_no_conflicted_judge() { gives_no_second_vote(before, after) }
       proved require if before.opens_just_needed_matches() { after.opens_just_needed_matches() }
       proved require if before.has_no_withdrawn_entrant() { after.has_no_withdrawn_entrant() }
-    }
-  }
-}
-
-fn is_active_in(reader: Reader?, round: Str) -> Bool {
-  reader is some(found) and found.is_active() and found.round == round
-}
-
-fn is_turn_of(ballot: Ballot, voter: Str, caller: Str) -> Bool {
-  voter == caller and ballot.holders.has(voter)
-}
-
-// In any match of any round, nobody who holds the pair has a conflict with either side, and nobody
-// who has a vote has more than a disclosure. A vote is cast only by a holder, so that came later.
-pub spec fn State.has_no_conflicted_judge(self) -> Bool {
-  every key: BallotKey {
-    every reader: Text {
-      @heeds_conflict(key, key.1.low, reader) and @heeds_conflict(key, key.1.high, reader)
-    }
-  }
-}
-
-spec fn State.heeds_conflict(self, key: BallotKey, number: Int, reader: Str) -> Bool {
-  conflict = @conflicts.row((key.0, number, reader)) else return true
-  not @holds(key, reader) and (conflict.kind is :disclosure or not @has_vote(key, reader))
-}
-
-// Nobody who has a vote on a pair, or holds it, has a pass on it.
-pub spec fn State.has_no_passed_judge(self) -> Bool {
-  every key: BallotKey {
-    every reader: Text {
-      if @has_vote(key, reader) or @holds(key, reader) {
-        @passes.row((key.0, reader, key.1)) is none
-      }
-    }
-  }
-}
-
-// The reader has a vote on the pair, or a conflict with a side that struck out votes of theirs.
-spec fn State.is_done_with(self, key: BallotKey, reader: Str) -> Bool {
-  @has_vote(key, reader)
-    or @conflicts.row((key.0, key.1.low, reader))?.struck_votes == true
-    or @conflicts.row((key.0, key.1.high, reader))?.struck_votes == true
-}
-
-// A reader who has voted on a pair is done with it for good, so they never again hold it, which a
-// vote needs.
-spec fn gives_no_second_vote(before: State, after: State) -> Bool {
-  every key: BallotKey {
-    every reader: Text {
-      if before.is_done_with(key, reader) {
-        after.is_done_with(key, reader) and not after.holds(key, reader)
-      }
     }
   }
 }
