@@ -4,7 +4,7 @@
 // Each half of a bracket sends up its applications one at a time, best first, and the two halves'
 // best meet in a match. Once a winner has gone up, the next one from its half takes its seat. So a
 // later place replays only the matches on the last winner's path.
-part knockout, proofs/bracket, proofs/needed
+part forfeits, knockout, proofs/bracket, proofs/needed
 
 pub data Field {
   size: Size,                // The applications are numbered from 1 to this.
@@ -30,12 +30,16 @@ pub fn Pair.of(one: Int, other: Int) -> Pair? {
 
 pub fn Pair.has(self, number: Int) -> Bool { @low == number or @high == number }
 
-// The order as far as it's known, and the matches that its next place is waiting for.
-pub data Standing {
-  ranked: List<Int>,
-  needed: List<Pair>,
+// The places that are decided, and the matches that the next one is waiting for.
+pub data Standing { ranked: List<Int>, needed: List<Pair> }
 
-  // All who could follow `ranked`, up to and including the first that's still in the running.
+// How far a part of the bracket has got.
+data Branch {
+  ranked: List<Int>,   // Those that it has sent up, best first. Some may have withdrawn.
+  needed: List<Pair>,  // It can send up no more until these are settled.
+
+  // All who could follow `ranked`, up to and including the first that's still in the running. Only
+  // forfeits.stet needs them.
   contenders: List<Int> = [],
 }
 
@@ -83,11 +87,11 @@ spec fn Field.are_playable(self, pairs: [Pair]) -> Bool {
   }
 }
 
-// What's true of the standing of the applications in `from..to`.
-spec fn Field.is_standing_of(self, standing: Standing, from: Int, to: Int) -> Bool {
-  has_each_once(standing.ranked, from, to)
-    and @are_playable(standing.needed)
-    and (standing.needed.size > 0 or @is_all_ranked(standing.ranked, from, to))
+// What's true of the branch that has the applications in `from..to`.
+spec fn Field.is_branch_of(self, branch: Branch, from: Int, to: Int) -> Bool {
+  has_each_once(branch.ranked, from, to)
+    and @are_playable(branch.needed)
+    and (branch.needed.size > 0 or @is_all_ranked(branch.ranked, from, to))
 }
 
 spec fn Field.is_on_merit(self, ranked: [Int], from: Int, to: Int) -> Bool {
@@ -129,8 +133,8 @@ spec fn Field.is_due(self, pair: Pair, placed: [Int], from: Int, to: Int) -> Boo
   @leads(pair.low, placed, from, middle) and @leads(pair.high, placed, middle, to)
 }
 
-spec fn Field.are_due(self, standing: Standing, from: Int, to: Int) -> Bool {
-  every pair in standing.needed { @is_due(pair, standing.ranked, from, to) }
+spec fn Field.are_due(self, pairs: [Pair], placed: [Int], from: Int, to: Int) -> Bool {
+  every pair in pairs { @is_due(pair, placed, from, to) }
 }
 
 // The first `length` places. It's finished when it needs no match.
@@ -145,7 +149,7 @@ pub fn shortlist(field: Field, length: Size) -> Standing {
   claim if result.ranked.size == length { result.needed.is_empty() }
 
   // Each match that it asks for is between the leaders of two halves of the bracket.
-  claim field.are_due(result, 1, field.size + 1)
+  claim field.are_due(result.needed, result.ranked, 1, field.size + 1)
 
   // It doesn't stop early.
   claim if result.needed.is_empty() {
@@ -156,23 +160,23 @@ pub fn shortlist(field: Field, length: Size) -> Standing {
   places = whole.ranked.filter(number => not field.withdrawn.has(number))
   if places.size >= length { return Standing { ranked: places[..length], needed: [] } }
 
-  proof stay_due(field, whole, places, 1, field.size + 1)
-  Standing { ranked: places, needed: whole.needed, contenders: whole.contenders }
+  proof all_matches_stay_due(field, whole, places, 1, field.size + 1)
+  Standing { ranked: places, needed: whole.needed }
 }
 
 // Ranks the applications in `from..to`. A withdrawn one keeps its seat for as long as its matches
 // are settled, so that its leaving doesn't undo what was decided through it.
-fn play(field: Field, from: Int, to: Int) -> Standing {
+fn play(field: Field, from: Int, to: Int) -> Branch {
   require 1 <= from <= to <= field.size + 1
   decreases to - from
   claim terminates
   claim result.order() == field.order(from, to)
-  claim field.is_standing_of(result, from, to)
+  claim field.is_branch_of(result, from, to)
   claim field.is_on_merit(result.ranked, from, to)
-  claim field.are_due(result, from, to)
+  claim field.are_due(result.needed, result.ranked, from, to)
 
-  if to == from { return Standing { ranked: [], needed: [] } }
-  if to - from == 1 { return Standing { ranked: [from], needed: [] } }
+  if to == from { return Branch { ranked: [], needed: [] } }
+  if to - from == 1 { return Branch { ranked: [from], needed: [] } }
 
   middle = from + (to - from) / 2
 
@@ -180,57 +184,63 @@ fn play(field: Field, from: Int, to: Int) -> Standing {
   merge(field, play(field, from, middle), play(field, middle, to), from, middle, to)
 }
 
-// `left` is the standing of `from..middle`, and `right` is that of `middle..to`.
-fn merge(
-  field: Field,
-  left: Standing,
-  right: Standing,
-  from: Int,
-  middle: Int,
-  to: Int,
-) -> Standing {
+// `left` is the branch of `from..middle`, and `right` is that of `middle..to`.
+fn merge(field: Field, left: Branch, right: Branch, from: Int, middle: Int, to: Int) -> Branch {
   require 1 <= from <= middle <= to <= field.size + 1
-  proved require field.is_standing_of(left, from, middle)
-    and field.is_standing_of(right, middle, to)
+  proved require field.is_branch_of(left, from, middle) and field.is_branch_of(right, middle, to)
   proved require field.is_on_merit(left.ranked, from, middle)
     and field.is_on_merit(right.ranked, middle, to)
   proved require to - from >= 2 and middle == from + (to - from) / 2
-  proved require field.are_due(left, from, middle) and field.are_due(right, middle, to)
+  proved require field.are_due(left.needed, left.ranked, from, middle)
+    and field.are_due(right.needed, right.ranked, middle, to)
   claim result.order() == field.merged(left.order(), right.order(), 0, 0)
-  claim field.is_standing_of(result, from, to)
+  claim field.is_branch_of(result, from, to)
   claim field.is_on_merit(result.ranked, from, to)
-  claim field.are_due(result, from, to)
+  claim field.are_due(result.needed, result.ranked, from, to)
+
+  (ranked, at_left, at_right) = play_meetings(field, left, right, from, middle, to)
+  if left.ranked.get(at_left) is some(low) and right.ranked.get(at_right) is some(high) {
+    prove field.leads(low, ranked, from, middle) and field.leads(high, ranked, middle, to)
+    return Branch { ranked, needed: [Pair { low, high }], contenders: [low, high] }
+  }
+
+  if left.has_nobody_from(at_left) {
+    proof all_matches_stay_due(field, right, ranked + right.ranked[at_right..], middle, to)
+    return unopposed(ranked, right, at_right)
+  }
+
+  if right.has_nobody_from(at_right) {
+    proof all_matches_stay_due(field, left, ranked + left.ranked[at_left..], from, middle)
+    return unopposed(ranked, left, at_left)
+  }
+
+  proof all_matches_stay_due(field, left, ranked, from, middle)
+  proof all_matches_stay_due(field, right, ranked, middle, to)
+  waiting(field, ranked, left, right, at_left, at_right)
+}
+
+// Has the halves' leaders meet, until a half runs out or a match has yet to be settled. Returns the
+// winners in order, and the position that each half has got to.
+fn play_meetings(
+  field: Field,
+  left: Branch,
+  right: Branch,
+  from: Int,
+  middle: Int,
+  to: Int,
+) -> (List<Int>, Size, Size) {
+  proved require 1 <= from <= middle <= to <= field.size + 1
+  proved require field.is_branch_of(left, from, middle) and field.is_branch_of(right, middle, to)
+  proved require field.is_on_merit(left.ranked, from, middle)
+    and field.is_on_merit(right.ranked, middle, to)
+  claim field.has_merged(left, right, result.0, result.1, result.2, from, to)
+  claim if left.ranked.get(result.1) is some(low) and right.ranked.get(result.2) is some(high) {
+    field.meeting(low, high) is :undecided
+  }
 
   var ranked = List<Int>(), at_left = 0, at_right = 0
   while at_left < left.ranked.size and at_right < right.ranked.size {
-    invariant 0 <= at_left <= left.ranked.size and 0 <= at_right <= right.ranked.size
-    invariant field.merged(left.order(), right.order(), 0, 0)
-      == led_by(ranked, field.merged(left.order(), right.order(), at_left, at_right))
-    invariant has_each_once(ranked, from, to)
-    invariant every i in 0..at_left {
-      field.withdrawn.has(left.ranked[i]) or ranked.has(left.ranked[i])
-    }
-
-    invariant every i in 0..at_right {
-      field.withdrawn.has(right.ranked[i]) or ranked.has(right.ranked[i])
-    }
-
-    invariant every i in at_left..left.ranked.size { not ranked.has(left.ranked[i]) }
-    invariant every i in at_right..right.ranked.size { not ranked.has(right.ranked[i]) }
-    invariant every placed in ranked { left.ranked.has(placed) or right.ranked.has(placed) }
-    invariant field.is_on_merit(ranked, from, to)
-    invariant every scores: List<Int> {
-      if field.agrees_with(scores) {
-        every placed in ranked {
-          (every i in at_left..left.ranked.size {
-            score(scores, placed) >= score(scores, left.ranked[i])
-          })
-            and every i in at_right..right.ranked.size {
-              score(scores, placed) >= score(scores, right.ranked[i])
-            }
-        }
-      }
-    }
+    invariant field.has_merged(left, right, ranked, at_left, at_right, from, to)
 
     (low, high) = (left.ranked[at_left], right.ranked[at_right])
     if field.wins.has((low, high)) {
@@ -244,80 +254,54 @@ fn merge(
     } else if field.forfeits(high, low) {
       at_right += 1
     } else {
-      prove field.leads(low, ranked, from, middle) and field.leads(high, ranked, middle, to)
-      return Standing { ranked, needed: [Pair { low, high }], contenders: [low, high] }
+      break
     }
   }
 
-  // If a half has nobody left, the rest of the other goes up unopposed.
-  if at_left == left.ranked.size and left.needed.is_empty() {
-    proof stay_due(field, right, ranked + right.ranked[at_right..], middle, to)
-    return Standing { ..right, ranked: ranked + right.ranked[at_right..] }
-  }
-
-  if at_right == right.ranked.size and right.needed.is_empty() {
-    proof stay_due(field, left, ranked + left.ranked[at_left..], from, middle)
-    return Standing { ..left, ranked: ranked + left.ranked[at_left..] }
-  }
-
-  // A half waits for its own matches if it has run out, or all that it has left are bound to
-  // forfeit.
-  (lows, highs) = (next_up(field, left, at_left), next_up(field, right, at_right))
-  var needed = List<Pair>()
-  if are_bound_to_forfeit(field, left.ranked[at_left..], highs) {
-    proof stay_due(field, left, ranked, from, middle)
-    needed.extend(left.needed)
-  }
-
-  if are_bound_to_forfeit(field, right.ranked[at_right..], lows) {
-    proof stay_due(field, right, ranked, middle, to)
-    needed.extend(right.needed)
-  }
-
-  Standing {
-    ranked,
-    needed,
-    contenders: could_go_up(field, lows, highs) + could_go_up(field, highs, lows),
-  }
+  (ranked, at_left, at_right)
 }
 
-// All whom a half could send up from position `at` on, as far as the first that's in the running.
-fn next_up(field: Field, half: Standing, at: Int) -> List<Int> {
+// `ranked` is what comes of the halves' meetings before these positions.
+spec fn Field.has_merged(
+  self,
+  left: Branch,
+  right: Branch,
+  ranked: [Int],
+  at_left: Int,
+  at_right: Int,
+  from: Int,
+  to: Int,
+) -> Bool {
+  @merged(left.order(), right.order(), 0, 0)
+      == led_by(ranked, @merged(left.order(), right.order(), at_left, at_right))
+    and has_each_once(ranked, from, to)
+    and @is_on_merit(ranked, from, to)
+    and (every placed in ranked { left.ranked.has(placed) or right.ranked.has(placed) })
+    and @has_drawn(ranked, left.ranked, at_left)
+    and @has_drawn(ranked, right.ranked, at_right)
+}
+
+// Those of a half before position `at` are in `ranked`, unless they withdrew. The rest aren't in
+// it, and are no better than any that are.
+spec fn Field.has_drawn(self, ranked: [Int], half: [Int], at: Int) -> Bool {
+  0 <= at <= half.size
+    and (every i in 0..at { @withdrawn.has(half[i]) or ranked.has(half[i]) })
+    and (every i in at..half.size { not ranked.has(half[i]) })
+    and every scores: List<Int> {
+      if @agrees_with(scores) {
+        every placed in ranked {
+          every i in at..half.size { score(scores, placed) >= score(scores, half[i]) }
+        }
+      }
+    }
+}
+
+// It has nobody to send up from position `at` on, and no match that could give it more.
+fn Branch.has_nobody_from(self, at: Int) -> Bool { at == @ranked.size and @needed.is_empty() }
+
+// The rest of a half goes up after `ranked`, since the other has nobody left.
+fn unopposed(take ranked: List<Int>, half: Branch, at: Int) -> Branch {
   require 0 <= at <= half.ranked.size
-  claim result == field.front(half.order(), at)
 
-  for last in at..half.ranked.size {
-    invariant field.front(half.order(), at)
-      == half.ranked[at..last] + field.front(half.order(), last)
-
-    if not field.withdrawn.has(half.ranked[last]) { return half.ranked[at..last + 1] }
-  }
-
-  half.ranked[at..] + half.contenders
-}
-
-// After a late conflict, one may have a settled match with an opponent that has yet to come up.
-fn are_bound_to_forfeit(field: Field, numbers: [Int], opponents: [Int]) -> Bool {
-  claim result == field.all_forfeit(numbers, opponents)
-
-  numbers.all(number => {
-    field.withdrawn.has(number)
-      and not opponents.any(
-        other => field.wins.has((number, other)) or field.wins.has((other, number))
-      )
-  })
-}
-
-// Those of `numbers` that could win a match with one of the opponents, or outlast them all.
-fn could_go_up(field: Field, numbers: [Int], opponents: [Int]) -> List<Int> {
-  claim result == field.survivors(numbers, opponents)
-
-  if opponents.all(other => field.withdrawn.has(other)) { return numbers }
-
-  numbers.filter(number => opponents.any(other => field.could_beat(number, other)))
-}
-
-fn Field.could_beat(self, number: Int, opponent: Int) -> Bool {
-  @wins.has((number, opponent))
-    or not (@wins.has((opponent, number)) or @withdrawn.has(number) or @withdrawn.has(opponent))
+  Branch { ..half, ranked: ranked + half.ranked[at..] }
 }

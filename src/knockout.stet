@@ -20,10 +20,10 @@ spec fn Field.meeting(self, low: Int, high: Int) -> Meeting {
   }
 }
 
-// Like a Standing, but it lists those who have withdrawn too.
+// A Branch for specs, whose lists have no limit on their size.
 spec data Order { ranked: List<Int>, needed: List<Pair>, contenders: List<Int> }
 
-spec fn Standing.order(self) -> Order {
+spec fn Branch.order(self) -> Order {
   Order { ranked: @ranked, needed: @needed, contenders: @contenders }
 }
 
@@ -58,8 +58,8 @@ spec fn Field.waiting(self, left: Order, right: Order, at_left: Int, at_right: I
   (lows, highs) = (@front(left, at_left), @front(right, at_right))
   Order {
     ranked: [],
-    needed: (if @all_forfeit(left.rest(at_left), highs) { left.needed } else { [] })
-      + (if @all_forfeit(right.rest(at_right), lows) { right.needed } else { [] }),
+    needed: (if @are_bound_to_forfeit(left.rest(at_left), highs) { left.needed } else { [] })
+      + (if @are_bound_to_forfeit(right.rest(at_right), lows) { right.needed } else { [] }),
     contenders: @survivors(lows, highs) + @survivors(highs, lows),
   }
 }
@@ -71,7 +71,7 @@ spec fn Field.front(self, half: Order, at: Int) -> [Int] {
   if @withdrawn.has(number) { [number] + @front(half, at + 1) } else { [number] }
 }
 
-spec fn Field.all_forfeit(self, numbers: [Int], opponents: [Int]) -> Bool {
+spec fn Field.are_bound_to_forfeit(self, numbers: [Int], opponents: [Int]) -> Bool {
   every number in numbers {
     @withdrawn.has(number)
       and every other in opponents { @meeting(number, other) is :low_forfeits | :high_forfeits }

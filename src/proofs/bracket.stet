@@ -1,5 +1,8 @@
-// Lemmas for the claims about the bracket.
+// Lemmas for the claims about the bracket, grouped by the claims that they serve. Those that only
+// `no_match_is_needless` uses are in needed.stet.
 part of bracket
+
+// For the claims of `merge` and `shortlist` that the matches they ask for `are_due`.
 
 // Both lists have the same applications from `from..to`, apart from any that have withdrawn.
 spec fn Field.places_alike(self, one: [Int], other: [Int], from: Int, to: Int) -> Bool {
@@ -8,28 +11,40 @@ spec fn Field.places_alike(self, one: [Int], other: [Int], from: Int, to: Int) -
   }
 }
 
-proof fn stays_due(field: Field, pair: Pair, was: [Int], placed: [Int], from: Int, to: Int) {
+proof fn one_match_stays_due(
+  field: Field,
+  pair: Pair,
+  was: [Int],
+  placed: [Int],
+  from: Int,
+  to: Int,
+) {
   require field.is_due(pair, was, from, to) and field.places_alike(was, placed, from, to)
   decreases to - from
   claim field.is_due(pair, placed, from, to) and from <= pair.low and pair.high < to
 
   middle = from + (to - from) / 2
   if pair.high < middle {
-    stays_due(field, pair, was, placed, from, middle)
+    one_match_stays_due(field, pair, was, placed, from, middle)
   } else if pair.low >= middle {
-    stays_due(field, pair, was, placed, middle, to)
+    one_match_stays_due(field, pair, was, placed, middle, to)
   }
 }
 
-// A part's matches are still due once the rest of the bracket has been merged with it.
-proof fn stay_due(field: Field, part: Standing, placed: [Int], from: Int, to: Int) {
-  require field.are_due(part, from, to) and field.places_alike(part.ranked, placed, from, to)
-  claim every pair in part.needed {
-    field.is_due(pair, placed, from, to) and from <= pair.low and pair.high < to
+// A branch's matches are still due once the rest of the bracket has been merged with it.
+proof fn all_matches_stay_due(field: Field, branch: Branch, placed: [Int], from: Int, to: Int) {
+  require field.are_due(branch.needed, branch.ranked, from, to)
+  claim every pair in branch.needed {
+    if field.places_alike(branch.ranked, placed, from, to) {
+      field.is_due(pair, placed, from, to) and from <= pair.low and pair.high < to
+    }
   } by {
-    stays_due(field, pair, part.ranked, placed, from, to)
+    one_match_stays_due(field, pair, branch.ranked, placed, from, to)
   }
 }
+
+// For `withdrawal_keeps_places` and `new_results_keep_places`, which both rest on `order_grows`.
+// needed.stet uses that too, and `order_is_within`.
 
 // Each meeting that `earlier` decides is decided the same way.
 spec fn Field.builds_on(self, earlier: Field) -> Bool {
@@ -133,6 +148,8 @@ proof fn order_grows(before: Field, after: Field, from: Int, to: Int) {
   }
 }
 
+// For `standing_follows_from_facts`, which rests on `same_order`.
+
 proof fn same_front(one: Field, other: Field, half: Order, at: Int) {
   require one.has_facts_of(other)
   decreases half.ranked.size - at
@@ -185,6 +202,8 @@ proof fn same_order(one: Field, other: Field, from: Int, to: Int) {
     same_merged(one, other, one.order(from, middle), one.order(middle, to), 0, 0)
   }
 }
+
+// For each public proof in knockout.stet, to get from an order to its places.
 
 proof fn same_running(one: Field, other: Field, numbers: [Int]) {
   require every number: Int { one.withdrawn.get(number) == other.withdrawn.get(number) }

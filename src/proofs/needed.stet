@@ -37,7 +37,7 @@ spec fn Field.come_from(self, these: [Int], lows: [Int], highs: [Int]) -> Bool {
 // The half can send nobody past these opponents until the pair have played.
 spec fn Field.awaits(self, half: Order, at: Int, pair: Pair, opponents: [Int]) -> Bool {
   half.needed.has(pair)
-    and @all_forfeit(half.rest(at), opponents)
+    and @are_bound_to_forfeit(half.rest(at), opponents)
     and (at == half.ranked.size or not @all_withdrew(opponents))
 }
 
