@@ -15,12 +15,21 @@ pub fn add_routes(edit router: http.Router<Text>) {
   router.write("POST /conflicts", declare)
 }
 
+// The fields of a Conflict that come from the request. The others depend on how the round stands.
+// A Conflict doesn't hold an Origin, since that would change how its rows are stored.
+pub data Origin { id: Text, by: Author, reason: Reason, at: Moment }
+
+fn origin_of(conflict: Conflict) -> Origin {
+  Conflict { id, by, reason, at, .. } = conflict
+  Origin { id, by, reason, at }
+}
+
 fn enter(admin: Admin, request: Request, round: Str, number: Int, reader: Str) -> Response {
   database.write(request, admin, (state, tx) => {
     _ = state.application(round, number)
     _ = state.reader(round, reader)
-    entry = Entry { id: tx.new_id(), by: :administrator, reason: "", at: tx.now }
-    record(edit state, round, number, reader, entry)
+    origin = Origin { id: tx.new_id(), by: :administrator, reason: "", at: tx.now }
+    enter_for(edit state, round, number, reader, origin)
     http.empty(204)
   })
 }
@@ -53,14 +62,14 @@ data Declaration is Json { application: Int, reason: Reason = "" }
 
 fn declare(caller: SignedIn<Text>, request: Request, new: Declaration) -> Response {
   database.write(request, caller, (state, tx) => {
-    entry = Entry { id: tx.new_id(), by: :reader, reason: new.reason, at: tx.now }
-    kind = declare_for(edit state, tx.user_id, new.application, entry)
+    origin = Origin { id: tx.new_id(), by: :reader, reason: new.reason, at: tx.now }
+    kind = declare_for(edit state, tx.user_id, new.application, origin)
     http.empty(if kind is :disclosure { 202 } else { 204 })
   })
 }
 
 // Returns the kind of conflict that now stands.
-pub fn declare_for(edit state: State, reader: Str, number: Int, entry: Entry) -> ConflictKind {
+pub fn declare_for(edit state: State, reader: Str, number: Int, origin: Origin) -> ConflictKind {
   // It's accepted for any application in their round, at any stage.
   claim if (old state).readers.row(reader) is some(declarer)
       and (old state).rounds.row(declarer.round) is not none {
@@ -95,27 +104,22 @@ pub fn declare_for(edit state: State, reader: Str, number: Int, entry: Entry) ->
 
   round = access.signed_in_reader(state, reader).round
   _ = state.application(round, number)
-  if state.conflicts.get((round, number, reader)) is some(standing) { return standing.kind }
+  key: ConflictKey = (round, number, reader)
+  if state.conflicts.get(key) is some(standing) { return standing.kind }
 
   // Only the administrator may reopen a result.
   if tournament.status(state, round) is :finished {
-    state.conflicts.insert((round, number, reader), entry.to_conflict(:disclosure))
+    record(edit state, key, :disclosure, origin, origin.at)
     return :disclosure
   }
 
-  record(edit state, round, number, reader, entry)
+  record(edit state, key, :ordinary, origin, origin.at)
   :ordinary
 }
 
-pub data Entry { id: Text, by: Author, reason: Reason, at: Moment }
-
-fn Entry.to_conflict(self, kind: ConflictKind) -> Conflict {
-  Conflict { id: @id, by: @by, reason: @reason, at: @at, struck_votes: false, kind }
-}
-
-// Enters an ordinary conflict. One that's already there is left as it is, and a disclosure becomes
-// one, with the entry that it had.
-fn record(edit state: State, round: Str, number: Int, reader: Str, entry: Entry) {
+// Enters an ordinary conflict for the administrator. One that's already there is left as it is, and
+// a disclosure becomes one, with the origin that it had.
+fn enter_for(edit state: State, round: Str, number: Int, reader: Str, origin: Origin) {
   claim if (old state).conflicts.row((round, number, reader))?.kind is some(:ordinary) {
     identical(state, old state)
   }
@@ -135,14 +139,45 @@ fn record(edit state: State, round: Str, number: Int, reader: Str, entry: Entry)
   }
 
   key: ConflictKey = (round, number, reader)
-  if state.conflicts.get(key)?.kind is some(:ordinary) { return }
+  standing = state.conflicts.get(key)
+  if standing?.kind is some(:ordinary) { return }
 
-  var conflict = state.conflicts.get(key) else entry.to_conflict(:ordinary)
-  lost = strike_out(edit state, round, number, reader)
-  conflict.kind = :ordinary
-  conflict.struck_votes = lost is :votes
-  state.conflicts.put(key, conflict)
-  if lost is not :nothing { tournament.advance(edit state, round, entry.at) }
+  first_origin = standing.map(disclosure => origin_of(disclosure)) else origin
+  record(edit state, key, :ordinary, first_origin, origin.at)
+}
+
+// Stores a conflict of either kind, and takes from the reader what it rules out.
+fn record(edit state: State, key: ConflictKey, kind: ConflictKind, origin: Origin, now: Moment) {
+  claim if succeeds {
+    state.conflicts.row(key) is some(conflict)
+      and conflict.kind == kind
+      and conflict.struck_votes
+        == (kind is :ordinary and has_vote_on(old state, key.0, key.1, key.2))
+  }
+
+  // A vote is lost only if it's this reader's on this application, and the conflict then says so.
+  claim every other: BallotKey {
+    every voter: Text {
+      every side: Int {
+        if (old state).backs(other, voter, side) and not state.backs(other, voter, side) {
+          other.0 == key.0
+            and other.1.has(key.1)
+            and voter == key.2
+            and state.conflicts.row(key)?.struck_votes == true
+        }
+      }
+    }
+  }
+
+  (round, number, reader) = key
+  lost = match kind {
+    :ordinary => strike_out(edit state, round, number, reader)
+    :disclosure => :nothing  // Their votes stay, and nobody holds a pair in a finished round.
+  }
+
+  Origin { id, by, reason, at } = origin
+  state.conflicts.put(key, Conflict { id, by, reason, at, struck_votes: lost is :votes, kind })
+  if lost is not :nothing { tournament.advance(edit state, round, now) }
 }
 
 spec fn has_vote_on(state: State, round: Str, number: Int, reader: Str) -> Bool {

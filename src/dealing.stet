@@ -95,7 +95,10 @@ pub spec fn is_entitled(state: State, key: BallotKey, reader: Str, now: Moment) 
 // Of the matches that the reader may have, returns the first of those that they know the most of.
 fn choose(state: State, round: Str, reader: Str, now: Moment) -> Pair? {
   claim succeeds == (state.rounds.row(round) is not none)
-  claim if succeeds and result is some(chosen) { not state.has_conflict(round, chosen, reader) }
+  claim if succeeds and result is some(chosen) {
+    not state.has_conflict_or_disclosure(round, chosen, reader)
+  }
+
   claim if succeeds and result is some(chosen) { has_seat_for(state, (round, chosen), reader, now) }
 
   // They aren't kept waiting, or handed a pair that they know less of, while there's one that
@@ -148,7 +151,7 @@ fn choose(state: State, round: Str, reader: Str, now: Moment) -> Pair? {
 
 pub fn may_join(state: State, round: Str, pair: Pair, ballot: Ballot, reader: Str) -> Bool {
   not ballot.involves(reader)
-    and not state.has_conflict(round, pair, reader)
+    and not state.has_conflict_or_disclosure(round, pair, reader)
     and not state.passes.has((round, reader, pair))
 }
 

@@ -19,13 +19,13 @@ data NewPass is Json { pair: [Int; 2], reason: Reason = "" }
 
 fn pass(caller: SignedIn<Text>, request: Request, new: NewPass) -> Response {
   database.write(request, caller, (state, tx) => {
-    entry = Pass { id: tx.new_id(), reason: new.reason, at: tx.now }
-    pass_for(edit state, tx.user_id, new.pair[0], new.pair[1], entry)
+    row = Pass { id: tx.new_id(), reason: new.reason, at: tx.now }
+    pass_for(edit state, tx.user_id, new.pair[0], new.pair[1], row)
     http.empty(204)
   })
 }
 
-pub fn pass_for(edit state: State, reader: Str, one: Int, other: Int, entry: Pass) {
+pub fn pass_for(edit state: State, reader: Str, one: Int, other: Int, row: Pass) {
   // It's accepted exactly when the reader holds that pair and has some of their allowance left.
   claim every key: BallotKey {
     if (old state).readers.row(reader) is some(passer)
@@ -42,7 +42,7 @@ pub fn pass_for(edit state: State, reader: Str, one: Int, other: Int, entry: Pas
     if succeeds
         and state.readers.row(reader) is some(passer)
         and is_match(key, passer.round, one, other) {
-      state.passes.row((key.0, reader, key.1)) == entry and not state.holds(key, reader)
+      state.passes.row((key.0, reader, key.1)) == row and not state.holds(key, reader)
     }
   }
 
@@ -67,7 +67,7 @@ pub fn pass_for(edit state: State, reader: Str, one: Int, other: Int, entry: Pas
 
   ballot.release(reader)
   state.ballots.put((round, pair), ballot)
-  state.passes.insert((round, reader, pair), entry)
+  state.passes.insert((round, reader, pair), row)
 }
 
 fn not_your_pair() -> error.Error { tournament.refusal_error(:not_handed_out) }

@@ -91,7 +91,7 @@ pub fn conflict_hides_votes(
   edit state: State,
   swap: Swap,
   number: Int,
-  entry: conflicts.Entry,
+  origin: conflicts.Origin,
 ) -> ProofOnly<Bool> fails nothing {
   claim result
 
@@ -110,8 +110,8 @@ pub fn conflict_hides_votes(
   }
 
   // allow(lost-edit): only the reply matters
-  before = outcome(() => conflicts.declare_for(edit original, swap.reader, number, entry))
-  after = outcome(() => conflicts.declare_for(edit state, swap.reader, number, entry))
+  before = outcome(() => conflicts.declare_for(edit original, swap.reader, number, origin))
+  after = outcome(() => conflicts.declare_for(edit state, swap.reader, number, origin))
   proof_only(identical(before, after))
 }
 
@@ -120,7 +120,7 @@ pub fn pass_hides_votes(
   swap: Swap,
   one: Int,
   other: Int,
-  entry: Pass,
+  row: Pass,
 ) -> ProofOnly<Bool> fails nothing {
   claim result
 
@@ -130,7 +130,7 @@ pub fn pass_hides_votes(
   state.ballots.put(swap.key, swap.other)
 
   // allow(lost-edit): only the reply matters
-  before = outcome(() => passes.pass_for(edit original, swap.reader, one, other, entry))
-  after = outcome(() => passes.pass_for(edit state, swap.reader, one, other, entry))
+  before = outcome(() => passes.pass_for(edit original, swap.reader, one, other, row))
+  after = outcome(() => passes.pass_for(edit state, swap.reader, one, other, row))
   proof_only(identical(before, after))
 }

@@ -186,18 +186,19 @@ pub fn State.has_withdrawn_side(self, round: Str, pair: Pair) -> Bool {
     or @applications.get((round, pair.high))?.withdrawal is not none
 }
 
-// This counts a disclosure too.
-pub fn State.has_conflict(self, round: Str, pair: Pair, reader: Str) -> Bool {
+// The reader may not be handed the pair.
+pub fn State.has_conflict_or_disclosure(self, round: Str, pair: Pair, reader: Str) -> Bool {
   @conflicts.has((round, pair.low, reader)) or @conflicts.has((round, pair.high, reader))
 }
 
+// The reader may not have a vote on the pair, even from before.
 fn State.has_ordinary_conflict(self, round: Str, pair: Pair, reader: Str) -> Bool {
   @conflicts.get((round, pair.low, reader))?.kind is some(:ordinary)
     or @conflicts.get((round, pair.high, reader))?.kind is some(:ordinary)
 }
 
 // The reader has a conflict with either side that struck out a vote.
-fn State.has_strike(self, round: Str, pair: Pair, reader: Str) -> Bool {
+fn State.had_votes_struck(self, round: Str, pair: Pair, reader: Str) -> Bool {
   @conflicts.get((round, pair.low, reader))?.struck_votes == true
     or @conflicts.get((round, pair.high, reader))?.struck_votes == true
 }

@@ -5,7 +5,9 @@ fn ballots_heed_conflicts(before: State, after: State) -> Bool {
   after.ballots.all_changes(before.ballots, ((round, pair), _, new) => {
     ballot = new else return true
     ballot.all_votes((reader, _) => not after.has_ordinary_conflict(round, pair, reader))
-      and ballot.holders.all((reader, _) => not after.has_conflict(round, pair, reader))
+      and ballot.holders.all(
+        (reader, _) => not after.has_conflict_or_disclosure(round, pair, reader)
+      )
   })
 }
 
@@ -54,7 +56,8 @@ fn votes_stand(before: State, after: State) -> Bool {
     earlier = was else return true
     later = new else return false
     earlier.all_votes(
-      (reader, side) => later.has_vote_for(side, reader) or after.has_strike(round, pair, reader)
+      (reader, side) => later.has_vote_for(side, reader)
+        or after.had_votes_struck(round, pair, reader)
     )
   })
 }
