@@ -156,7 +156,7 @@ pub fn Ballot.strike(edit self, reader: Str) {
   @for_high.swap_remove(reader)
 }
 
-pub type Refusal = already_voted | not_handed_out
+pub type Refusal = already_voted | not_your_pair
 
 pub fn Ballot.vote(edit self, reader: Str, side: Side) {
   claim succeeds == (old @holders).has(reader)
@@ -180,7 +180,7 @@ pub fn Ballot.vote(edit self, reader: Str, side: Side) {
   }
 
   if @has_vote_by(reader) { fail Refusal.already_voted }
-  if @holders.swap_remove(reader) is none { fail Refusal.not_handed_out }
+  if @holders.swap_remove(reader) is none { fail Refusal.not_your_pair }
 
   match side {
     :low => @for_low.add(reader)

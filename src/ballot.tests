@@ -40,7 +40,7 @@ test "a third reader is asked only if the first two disagree" {
 
 test "only a holder votes, and only once" {
   var ballot = open_ballot(3)
-  expect ballot.vote("ann", :low) fails :not_handed_out
+  expect ballot.vote("ann", :low) fails :not_your_pair
   ballot.hear("ann", :low)
   expect ballot.vote("ann", each(Side.all)) fails :already_voted
 }
@@ -52,7 +52,7 @@ test "a slow reader keeps the pair until their time is up and their seat is want
   expect ballot.free_seats(monday + 48h - 1ms) == 0 and ballot.free_seats(monday + 48h) == 1
 
   ballot.hand_to("cy", monday + 50h)
-  expect ballot.vote("bo", :low) fails :not_handed_out
+  expect ballot.vote("bo", :low) fails :not_your_pair
   ballot.vote("ann", :low)
 }
 

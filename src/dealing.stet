@@ -55,8 +55,8 @@ pub fn next_pair(edit state: State, round: Str, reader: Str, now: Moment) -> Hol
   Hold { pair, handed_at: now }
 }
 
-// Gives up the pair that the reader holds, if there is one.
-pub fn take_back(edit state: State, reader: Str) {
+// Frees the seat on the pair that the reader holds, if there is one.
+pub fn free_pair(edit state: State, reader: Str) {
   (key, _) = state.ballots.find(it => it.holder, reader) else return
   _ = state.ballots.update(key, ballot => ballot.release(reader))
 }
@@ -95,10 +95,6 @@ pub spec fn is_entitled(state: State, key: BallotKey, reader: Str, now: Moment) 
 // Of the matches that the reader may have, returns the first of those that they know the most of.
 fn choose(state: State, round: Str, reader: Str, now: Moment) -> Pair? {
   claim succeeds == (state.rounds.row(round) is not none)
-  claim if succeeds and result is some(chosen) {
-    not state.has_conflict_or_disclosure(round, chosen, reader)
-  }
-
   claim if succeeds and result is some(chosen) { has_seat_for(state, (round, chosen), reader, now) }
 
   // They aren't kept waiting, or handed a pair that they know less of, while there's one that
@@ -163,7 +159,6 @@ fn familiar_readers(state: State, round: Str, pair: Pair, ballot: Ballot) -> Int
   }
 
   familiar.count(id => {
-    reader = state.readers.get(id) else panic("a reader is never removed")
-    reader.is_active() and may_join(state, round, pair, ballot, id)
+    state.known_reader(id).is_active() and may_join(state, round, pair, ballot, id)
   })
 }

@@ -70,7 +70,7 @@ pub fn pass_for(edit state: State, reader: Str, one: Int, other: Int, row: Pass)
   state.passes.insert((round, reader, pair), row)
 }
 
-fn not_your_pair() -> error.Error { tournament.refusal_error(:not_handed_out) }
+fn not_your_pair() -> error.Error { tournament.refusal_error(:not_your_pair) }
 
 // The allowance may have been lowered since they used it.
 pub fn left(state: State, round: Str, reader: Str) -> Int {

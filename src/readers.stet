@@ -69,7 +69,7 @@ fn replace_token(admin: Admin, request: Request, round: Str, reader: Str) -> Res
 fn revoke_token(admin: Admin, request: Request, round: Str, reader: Str) -> Response {
   database.write(request, admin, (state, _) => {
     state.readers.put(reader, Reader { ..state.reader(round, reader), token_hash: none })
-    dealing.take_back(edit state, reader)
+    dealing.free_pair(edit state, reader)
     http.empty(204)
   })
 }

@@ -47,7 +47,7 @@ fn conflicts_from(state: State, round: Str, from: Str) -> List<(Text, Recusal)> 
     recusal = Recusal {
       kind: if conflict.kind is :disclosure { :disclosure } else { :conflict },
       reader,
-      name: name_of(state, reader),
+      name: state.known_reader(reader).name,
       applications: [number],
       by: conflict.by,
       reason: conflict.reason,
@@ -65,7 +65,7 @@ fn passes_from(state: State, round: Str, from: Str) -> List<(Text, Recusal)> {
     recusal = Recusal {
       kind: :pass,
       reader,
-      name: name_of(state, reader),
+      name: state.known_reader(reader).name,
       applications: [pair.low, pair.high],
       by: :reader,
       reason: pass.reason,
@@ -75,8 +75,4 @@ fn passes_from(state: State, round: Str, from: Str) -> List<(Text, Recusal)> {
 
     (pass.id, recusal)
   })
-}
-
-fn name_of(state: State, reader: Str) -> Text {
-  state.readers.get(reader)?.name else panic("a reader is never removed")
 }

@@ -181,6 +181,11 @@ pub fn State.reader(self, round: Str, id: Str) -> Reader {
   error.found(if reader.round == round { reader } else { none })
 }
 
+// This is for an id that came from another row, and not from a caller.
+pub fn State.known_reader(self, id: Str) -> Reader {
+  @readers.get(id) else panic("a reader is never removed")
+}
+
 pub fn State.has_withdrawn_side(self, round: Str, pair: Pair) -> Bool {
   @applications.get((round, pair.low))?.withdrawal is not none
     or @applications.get((round, pair.high))?.withdrawal is not none

@@ -258,7 +258,7 @@ pub fn vote(edit state: State, round: Str, reader: Str, winner: Int, loser: Int,
       fails problem
         and identical(
           problem,
-          refusal_error(if has_voted { :already_voted } else { :not_handed_out }),
+          refusal_error(if has_voted { :already_voted } else { :not_your_pair }),
         )
     }
   }
@@ -277,7 +277,7 @@ pub fn vote(edit state: State, round: Str, reader: Str, winner: Int, loser: Int,
   }
 
   pair = Pair.of(winner, loser) else fail same_sides_error()
-  var ballot = state.ballots.get((round, pair)) else fail refusal_error(:not_handed_out)
+  var ballot = state.ballots.get((round, pair)) else fail refusal_error(:not_your_pair)
   ballot.vote(reader, if winner == pair.low { Side.low } else { Side.high }) catch refusal {
     fail refusal_error(refusal)
   }
@@ -293,6 +293,6 @@ fn same_sides_error() -> error.Error { error.bad_request("The winner and the los
 pub fn refusal_error(refusal: ballot.Refusal) -> error.Error {
   match refusal {
     :already_voted => error.conflict("You have already voted on this pair.", code: "already_voted")
-    :not_handed_out => error.conflict("You don't hold this pair.", code: "not_your_pair")
+    :not_your_pair => error.conflict("You don't hold this pair.", code: "not_your_pair")
   }
 }
