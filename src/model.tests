@@ -1,5 +1,5 @@
-// Plays random rounds through the real routes, beside a slow model that's written from the spec and
-// NOTES.md. The model calls none of the server's code.
+// Plays random rounds through the real routes, beside a slow model that's written from the spec,
+// README.md and NOTES.md. The model calls none of the server's code.
 import json
 import random
 import server/scenarios { move_clock }
@@ -14,9 +14,11 @@ const hold_minutes = 48 * 60
 data Vote { reader: Int, winner: Int, loser: Int }
 data Hold { reader: Int, pair: (Int, Int), handed_at: Int }
 
+type EntryKind = conflict | disclosure | pass
+
 // A conflict or a disclosure has one application, and a pass has two.
 data Entry {
-  kind: Text,
+  kind: EntryKind,
   reader: Int,
   applications: List<Int>,
   by: Text,
@@ -127,6 +129,8 @@ fn Model.standing(self) -> (List<Int>, List<(Int, Int)>) {
   (places, [])
 }
 
+fn Model.is_finished(self) -> Bool { @standing().1.is_empty() }
+
 fn Model.votes_missing(self, pair: (Int, Int)) -> Int {
   (@panel_of(pair.0, pair.1) + 1) / 2 - max(@tally(pair.0, pair.1), @tally(pair.1, pair.0))
 }
@@ -140,19 +144,21 @@ fn Model.held_by(self, reader: Int) -> (Int, Int)? {
   @holds.first_where(hold => hold.reader == reader)?.pair
 }
 
-fn Model.find_entry(self, reader: Int, applications: [Int]) -> Int? {
-  @register.find_where(entry => entry.reader == reader and entry.applications == applications)
+// These two count a disclosure too.
+fn Model.find_conflict(self, reader: Int, number: Int) -> Int? {
+  @register.find_where(entry => {
+    entry.kind is not :pass and entry.reader == reader and entry.applications.has(number)
+  })
 }
 
 fn Model.has_conflict(self, reader: Int, number: Int) -> Bool {
-  @find_entry(reader, [number]) is not none
+  @find_conflict(reader, number) is not none
 }
 
+fn Entry.is_pass_by(self, reader: Int) -> Bool { @kind is :pass and @reader == reader }
+
 fn Model.passes_left(self, reader: Int) -> Int {
-  max(
-    @allowance - @register.count(entry => entry.reader == reader and entry.applications.size == 2),
-    0,
-  )
+  max(@allowance - @register.count(entry => entry.is_pass_by(reader)), 0)
 }
 
 fn Model.may_judge(self, reader: Int, pair: (Int, Int)) -> Bool {
@@ -160,7 +166,7 @@ fn Model.may_judge(self, reader: Int, pair: (Int, Int)) -> Bool {
   not @revoked.has(reader)
     and not @has_conflict(reader, a)
     and not @has_conflict(reader, b)
-    and @find_entry(reader, [a, b]) is none
+    and not @register.any(entry => entry.is_pass_by(reader) and entry.applications == [a, b])
     and not @votes.has(Vote { reader, winner: a, loser: b })
     and not @votes.has(Vote { reader, winner: b, loser: a })
 }
@@ -218,7 +224,7 @@ fn Model.ask(edit self, contest: Contest, reader: Int) {
   } else if @held_by(reader) is some(pair) {
     expect (reply.int_at("pair.0.number"), reply.int_at("pair.1.number")) == pair
   } else {
-    expect reply.text_at("status") == if @standing().1.is_empty() { "finished" } else { "wait" }
+    expect reply.text_at("status") == if @is_finished() { "finished" } else { "wait" }
   }
 }
 
@@ -236,15 +242,15 @@ fn Model.vote(edit self, contest: Contest, vote: Vote) {
 
 fn Model.add_conflict(edit self, contest: Contest, reader: Int, number: Int) {
   contest.add_conflict(number, contest.readers[reader])
-  at = @enter("conflict", reader, number, "administrator", "")
-  @register[at].kind = "conflict"
+  at = @enter(:conflict, reader, number, "administrator", "")
+  @register[at].kind = :conflict
   @strike_out(at)
 }
 
 // Returns where the reader's conflict or disclosure is in the register, after adding it if it's
 // new.
-fn Model.enter(edit self, kind: Str, reader: Int, number: Int, by: Str, reason: Str) -> Int {
-  if @find_entry(reader, [number]) is some(at) { return at }
+fn Model.enter(edit self, kind: EntryKind, reader: Int, number: Int, by: Str, reason: Str) -> Int {
+  if @find_conflict(reader, number) is some(at) { return at }
 
   @register.push(Entry { kind, reader, applications: [number], by, reason, struck_votes: false })
   @register.size - 1
@@ -265,9 +271,9 @@ fn Model.declare(edit self, contest: Contest, reader: Int, number: Int) {
     return
   }
 
-  kind = if @standing().1.is_empty() { "disclosure" } else { "conflict" }
+  kind: EntryKind = if @is_finished() { :disclosure } else { :conflict }
   at = @enter(kind, reader, number, "reader", reason)
-  if @register[at].kind == "disclosure" {
+  if @register[at].kind is :disclosure {
     expect reply.status() == 202
   } else {
     expect reply.status() == 204
@@ -277,7 +283,7 @@ fn Model.declare(edit self, contest: Contest, reader: Int, number: Int) {
 
 fn Model.take_back(edit self, contest: Contest, reader: Int, number: Int) {
   reply = contest.take_back(number, contest.readers[reader].id)
-  found = @find_entry(reader, [number])
+  found = @find_conflict(reader, number)
   if found is some(at) and @register[at].struck_votes {
     expect refusal(reply) == (409, "votes_struck")
   } else {
@@ -299,7 +305,7 @@ fn Model.pass(edit self, contest: Contest, reader: Int, one: Int, other: Int) {
     expect reply.status() == 204
     @holds.retain(hold => hold.reader != reader)
     @register.push(Entry {
-      kind: "pass",
+      kind: :pass,
       reader,
       applications: [low, high],
       by: "reader",
@@ -311,7 +317,7 @@ fn Model.pass(edit self, contest: Contest, reader: Int, one: Int, other: Int) {
 
 fn Model.forget_passes(edit self, contest: Contest, reader: Int) {
   expect contest.forget_passes(contest.readers[reader].id).status() == 204
-  @register.retain(entry => entry.reader != reader or entry.applications.size == 1)
+  @register.retain(entry => not entry.is_pass_by(reader))
 }
 
 fn Model.set_panel(edit self, contest: Contest, size: Int) {
@@ -422,7 +428,7 @@ fn with_readers_sorted(shown: Match) -> Match {
 
 fn Model.compare_register(self, contest: Contest) {
   expect contest.register() == @register.map(entry => Recusal {
-    kind: entry.kind,
+    kind: entry.kind.name,
     reader: contest.readers[entry.reader].id,
     name: "Reader {entry.reader}",
     applications: entry.applications,
@@ -457,13 +463,106 @@ fn Model.end_step(edit self, contest: Contest) {
 // A small round gets to its end, in a wide one readers have a choice of pairs, and in a slow one
 // they sit on their pairs until others want them. `prompt` is the percentage of turns that end in a
 // vote.
-table Kind | fewest: Int | most: Int | prompt: Int {
-  small    | 2           | 8         | 80
-  wide     | 8           | 16        | 90
-  slow     | 2           | 4         | 15
+table RoundKind | fewest: Int | most: Int | prompt: Int {
+  small         | 2           | 8         | 80
+  wide          | 8           | 16        | 90
+  slow          | 2           | 4         | 15
 }
 
-fn play_round(kind: Kind, seed: Int) {
+// What can happen next, and how often compared with the others. A stray step names any application
+// or pair, so it's usually refused or changes nothing.
+table Step          | weight: Int {
+  withdraw          | 2
+  add_conflict      | 3
+  set_length        | 2
+  stray_vote        | 4
+  revoke_token      | 2
+  replace_token     | 3
+  add_reader        | 1
+  declare           | 2
+  stray_take_back   | 1
+  take_back         | 3
+  stray_pass        | 1
+  pass              | 6
+  forget_passes     | 2
+  set_allowance     | 1
+  compare_own_view  | 3
+  set_panel         | 3
+  repeat_disclosure | 2
+  disclose_or_judge | 6
+  judge             | 37
+}
+
+fn random_step(edit rng: random.Rng) -> Step {
+  var ticket = rng.below(Step.all.sum(step => step.weight))
+  for step in Step.all {
+    if ticket < step.weight { return step }
+    ticket -= step.weight
+  }
+
+  panic("the ticket is below the sum of the weights")
+}
+
+fn Model.take_step(edit self, edit contest: Contest, kind: RoundKind, edit rng: random.Rng) {
+  (reader, number) = (rng.below(@readers), rng.below(@size) + 1)
+  neighbor = number % @size + 1
+  match random_step(edit rng) {
+    :withdraw => {
+      contest.withdraw(number)
+      @withdrawn.push_unique(number)
+    }
+    :add_conflict => @add_conflict(contest, reader, number)
+    :set_length => {
+      @length = number
+      contest.set_length(number)
+    }
+    :stray_vote => @vote(contest, Vote { reader, winner: number, loser: neighbor })
+    :revoke_token => @revoke(contest, reader)
+    :replace_token => @replace_token(edit contest, reader)
+    :add_reader => @add_reader(edit contest)
+    :declare => @declare(contest, reader, number)
+    :stray_take_back => @take_back(contest, reader, number)
+    :take_back => if rng.choice(@register) is some(entry) {
+      @take_back(contest, entry.reader, entry.applications[0])
+    }
+    :stray_pass => @pass(contest, reader, number, neighbor)
+    :pass => {
+      @ask(contest, reader)
+      if @held_by(reader) is some((a, b)) { @pass(contest, reader, b, a) }
+    }
+    :forget_passes => @forget_passes(contest, reader)
+    :set_allowance => {
+      @allowance = rng.below(4)
+      contest.allow_passes(@allowance)
+    }
+    :compare_own_view => @compare_own_view(contest, reader)
+    :set_panel => @set_panel(contest, 2 * rng.below(4) + 1)
+    :repeat_disclosure => @repeat_disclosure(contest, edit rng)
+    :disclose_or_judge if @is_finished() => @declare(contest, reader, number)
+    :disclose_or_judge | :judge => @judge(contest, reader, kind.prompt, edit rng)
+  }
+}
+
+// The administrator enters a conflict that was disclosed, or its reader declares it again.
+fn Model.repeat_disclosure(edit self, contest: Contest, edit rng: random.Rng) {
+  entry = rng.choice(@register.filter(one => one.kind is :disclosure)) else return
+  if rng.below(2) == 0 {
+    @add_conflict(contest, entry.reader, entry.applications[0])
+  } else {
+    @declare(contest, entry.reader, entry.applications[0])
+  }
+}
+
+// The reader asks for a pair, and votes on it `prompt` times in a hundred.
+fn Model.judge(edit self, contest: Contest, reader: Int, prompt: Int, edit rng: random.Rng) {
+  @ask(contest, reader)
+  if rng.below(100) < prompt and @held_by(reader) is some((a, b)) {
+    (winner, loser) = if rng.below(2) == 0 { (a, b) } else { (b, a) }
+    @vote(contest, Vote { reader, winner, loser })
+  }
+}
+
+fn play_round(kind: RoundKind, seed: Int) {
   var rng = random.new(seed)
   size = kind.fewest + rng.below(kind.most - kind.fewest + 1)
   (panel, readers) = (2 * rng.below(3) + 1, 6)
@@ -475,62 +574,13 @@ fn play_round(kind: Kind, seed: Int) {
 
   for _ in 0..192 {
     model.pass_time(edit rng)
-    (reader, number) = (rng.below(model.readers), rng.below(size) + 1)
-    match rng.below(84) {
-      0 | 1 => {
-        contest.withdraw(number)
-        model.withdrawn.push_unique(number)
-      }
-      2..=4 => model.add_conflict(contest, reader, number)
-      5 | 6 => {
-        model.length = number
-        expect admin().patch(contest.path, "\{\"shortlist_length\":{number}}").status() == 200
-      }
-      7..=10 => model.vote(contest, Vote { reader, winner: number, loser: number % size + 1 })
-      11 | 12 => model.revoke(contest, reader)
-      13..=15 => model.replace_token(edit contest, reader)
-      16 => model.add_reader(edit contest)
-      17 | 18 => model.declare(contest, reader, number)
-      19 => model.take_back(contest, reader, number)
-      20..=22 => if rng.choice(model.register) is some(entry) {
-        model.take_back(contest, entry.reader, entry.applications[0])
-      }
-      23 => model.pass(contest, reader, number, number % size + 1)
-      24..=29 => {
-        model.ask(contest, reader)
-        if model.held_by(reader) is some((a, b)) { model.pass(contest, reader, b, a) }
-      }
-      30 | 31 => model.forget_passes(contest, reader)
-      32 => {
-        model.allowance = rng.below(4)
-        contest.allow_passes(model.allowance)
-      }
-      33..=35 => model.compare_own_view(contest, reader)
-      36..=38 => model.set_panel(contest, 2 * rng.below(4) + 1)
-      39 | 40 => if rng.choice(model.register.filter(one => one.kind == "disclosure"))
-          is some(entry) {
-        if rng.below(2) == 0 {
-          model.add_conflict(contest, entry.reader, entry.applications[0])
-        } else {
-          model.declare(contest, entry.reader, entry.applications[0])
-        }
-      }
-      41..=46 if model.standing().1.is_empty() => model.declare(contest, reader, number)
-      else => {
-        model.ask(contest, reader)
-        if rng.below(100) < kind.prompt and model.held_by(reader) is some((a, b)) {
-          (winner, loser) = if rng.below(2) == 0 { (a, b) } else { (b, a) }
-          model.vote(contest, Vote { reader, winner, loser })
-        }
-      }
-    }
-
+    model.take_step(edit contest, kind, edit rng)
     model.end_step(contest)
   }
 }
 
 test "the server agrees with the model at every step of a random round" {
   set_time_limit(5m)
-  (kind, seed) = (each(Kind.all), each(0..40))
+  (kind, seed) = (each(RoundKind.all), each(0..40))
   with_server(() => play_round(kind, seed))
 }
